@@ -1,0 +1,26 @@
+// A rectangle of values, stored a row at a time. Column 0 is in the west, and row 0 in the south.
+import parallel
+
+pub data Grid<T> { columns: Size, rows: Size, cells: List<T> }
+  where columns > 0 and rows > 0 and cells.size == columns * rows
+
+// Makes a grid from a function of the column and the row, on all cores.
+pub fn filled_by<T>(columns: Size, rows: Size, value: pure fn(Int, Int) -> T) -> Grid<T> {
+  cells = parallel.filled_by(columns * rows, at => value(at % columns, at / columns))
+  Grid { columns, rows, cells }
+}
+
+pub fn Grid.has(self, column: Int, row: Int) -> Bool { 0 <= column < @columns and 0 <= row < @rows }
+
+pub fn Grid.at(self, column: Int, row: Int) -> read T {
+  require @has(column, row)
+
+  @cells[row * @columns + column]
+}
+
+test "a grid is stored a row at a time" {
+  grid = filled_by(3, 2, (column, row) => 10 * row + column)
+  expect grid.cells == [0, 1, 2, 10, 11, 12]
+  expect grid.at(2, 1) == 12
+  expect not grid.has(3, 0) and not grid.has(0, -1)
+}

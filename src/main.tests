@@ -1,0 +1,28 @@
+// These tests run the real main on a simulated machine.
+import server/scenarios { CommandResult, run_command, write_file }
+
+const header = "ncols 3\nnrows 2\nxllcorner 0\nyllcorner 0\ncellsize 100\nNODATA_value -1\n"
+
+fn with_tool(scene: fn()) {
+  level = "{header}5 5 5\n5 5 5\n"
+  scenarios.run(main, autostart: false, files: [("level.asc", level)], scene)
+}
+
+fn failed(exit_code: u8, message: Str) -> CommandResult {
+  CommandResult { exit_code, stderr: "skiwind: {message}\n" }
+}
+
+test "a grid is read" with scenarios {
+  with_tool(() => {
+    expect run_command("level.asc") == CommandResult { stdout: "Ground from 5 to 5 m\n" }
+  })
+}
+
+test "a grid with a missing height is refused, and so is a missing file" with scenarios {
+  with_tool(() => {
+    write_file("gap.asc", "{header}5 5 5\n5 5 -1\n")
+    expect run_command("gap.asc")
+      == failed(1, "gap.asc: the height in row 2, column 3 is missing: found -1")
+    expect run_command("none.asc") == failed(2, "none.asc: no such file or folder")
+  })
+}

@@ -1,0 +1,136 @@
+// The ground, as it's read from an Esri ASCII grid. All lengths are in meters.
+import ./grid { Grid }
+
+// No ground is outside this range, but the usual markers for a gap, such as -9999 and 32767, are.
+pub type Height = F64 where -1000.0 <= it <= 9000.0
+
+// The lower limit catches a grid whose cells are measured in degrees.
+pub type CellSize = F64 where 0.1 <= it <= 100_000.0
+
+// Map projections stay well inside this range.
+pub type Coordinate = F64 where -1e9 <= it <= 1e9
+
+pub data Point { x: Coordinate, y: Coordinate }
+
+// Each height is at the center of a square cell. `corner` is the grid's southwest corner.
+pub data Terrain { corner: Point, cell_size: CellSize, heights: Grid<Height> }
+
+// Rows and columns are counted from 1, in the file's order.
+pub type GridError =
+  | bad_header(Text)
+  | missing_height(row: Int, column: Int, word: Text)
+  | wrong_count(columns: Int, rows: Int, found: Int)
+
+pub GridError is Shown {
+  fn text(self) -> Text {
+    match self {
+      :bad_header(problem) => problem
+      :missing_height(row, column, word) =>
+        "the height in row {row}, column {column} is missing: found {word}"
+      :wrong_count(columns, rows, found) => "expected {rows.with_noun("row", "rows")} of {columns.with_noun("height", "heights")}, but found {found} in all"
+    }
+  }
+}
+
+const header_keys: List<Text> = [
+  "ncols", "nrows", "xllcorner", "xllcenter", "yllcorner", "yllcenter", "cellsize", "nodata_value",
+]
+
+type Header { values: Map<Text, Text> }
+
+// Splits a file's words into the header and the heights.
+fn split_header(words: [Str]) -> (Header, Size) {
+  var values = Map<Text, Text>(), at = 0
+  while at + 1 < words.size and header_keys.has(words[at].lower_ascii()) {
+    key = words[at].lower_ascii()
+    if values.has(key) { fail GridError.bad_header("the header has {key} twice") }
+    values[key] = words[at + 1]
+    at += 2
+  }
+
+  (Header { values }, at)
+}
+
+fn Header.word(self, key: Str) -> Text {
+  @values.get(key) else fail GridError.bad_header("the header has no {key}")
+}
+
+fn Header.count(self, key: Str) -> Size {
+  if @word(key).to_int() is some(count) and count > 0 and Size.of(count) is some(size) {
+    return size
+  }
+
+  fail GridError.bad_header("{key} has to be a whole number, at least 1")
+}
+
+fn Header.number(self, key: Str) -> F64 {
+  @word(key).to_float() else fail GridError.bad_header("{key} has to be a number")
+}
+
+// A header places the grid by the corner or by the center of its southwest cell.
+fn Header.edge(self, axis: Str, cell_size: CellSize) -> Coordinate {
+  (corner, center) = ("{axis}llcorner", "{axis}llcenter")
+  if @values.has(corner) and @values.has(center) {
+    fail GridError.bad_header("the header has both {corner} and {center}")
+  }
+
+  edge = if @values.has(center) { @number(center) - cell_size / 2.0 } else { @number(corner) }
+  Coordinate.of(edge) else fail GridError.bad_header("{corner} is too far away to be in meters")
+}
+
+// Returns none for a marker such as "nan", since no height can be read as that anyway.
+fn Header.gap_marker(self) -> F64? { (try @values.get("nodata_value")).to_float() }
+
+fn read_height(word: Str, gap_marker: F64?) -> Height? {
+  claim (result is not none)
+    == (word.to_float() is some(number) and -1000.0 <= number <= 9000.0 and gap_marker != number)
+
+  number = try word.to_float()
+  if gap_marker == number { return none }
+  Height.of(number)
+}
+
+// Returns the heights in the file's order, or fails if even one is missing.
+fn read_heights(words: [Str], columns: Size, rows: Size, gap_marker: F64?) -> List<Height> {
+  require columns > 0
+
+  claim succeeds
+    == (words.size == columns * rows
+      and every word in words { read_height(word, gap_marker) is not none })
+  claim if succeeds { result.size == words.size }
+  claim if succeeds {
+    every at, word in words { read_height(word, gap_marker) == result[at] }
+  }
+
+  var heights = List<Height>()
+  for at, word in words {
+    height = read_height(word, gap_marker)
+      else fail GridError.missing_height(at / columns + 1, at % columns + 1, word)
+    heights.push(height)
+  }
+
+  if columns.checked_mul(rows) != words.size {
+    fail GridError.wrong_count(columns, rows, words.size)
+  }
+
+  heights
+}
+
+pub fn parse(text: Str) -> Terrain {
+  words = text.trim_prefix("\u{feff}").words().list()
+  (header, header_size) = split_header(words)
+  columns = header.count("ncols")
+  rows = header.count("nrows")
+  cell_size = CellSize.of(header.number("cellsize"))
+    else fail GridError.bad_header("cellsize has to be in meters, from 0.1 to 100000")
+  corner = Point { x: header.edge("x", cell_size), y: header.edge("y", cell_size) }
+
+  // The file begins with the northernmost row.
+  listed = read_heights(words[header_size..], columns, rows, header.gap_marker())
+  heights =
+    grid.filled_by(columns, rows, (column, row) => listed[(rows - 1 - row) * columns + column])
+  Terrain { corner, cell_size, heights }
+}
+
+pub fn Terrain.lowest(self) -> F64 { @heights.cells.min() else panic("a grid has a cell") }
+pub fn Terrain.highest(self) -> F64 { @heights.cells.max() else panic("a grid has a cell") }

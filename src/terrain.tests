@@ -1,0 +1,45 @@
+const header = "ncols 3\nnrows 2\nxllcorner 100\nyllcorner 200\ncellsize 10\n"
+
+fn refusal(text: Str) -> Text {
+  _ = parse(text) catch e { return e.text() }
+  "accepted"
+}
+
+test "the first row of the file is the northernmost" {
+  terrain = parse("{header}1 2 3\n4 5.5 -6\n")
+  expect terrain.heights.cells == [4.0, 5.5, -6.0, 1.0, 2.0, 3.0]
+  expect terrain.corner == Point { x: 100.0, y: 200.0 } and terrain.cell_size == 10.0
+  expect terrain.lowest() == -6.0 and terrain.highest() == 5.5
+}
+
+test "a header may use capitals, any order, cell centers and Windows line ends" {
+  text = "\u{feff}NROWS 2\r\nNCOLS 3\r\nCELLSIZE 10\r\nXLLCENTER 105\r\nYLLCENTER 205\r\n"
+  expect parse("{text}NODATA_value nan\r\n1 2 3\r\n4 5 6") == parse("{header}1 2 3 4 5 6")
+}
+
+test "a gap is refused wherever it is, and however it's marked" {
+  var words: List<Text> = ["1", "2", "3", "4", "5", "6"]
+  at = each(0..6)
+  words[at] = each("0", "-0.0", "-9999", "32767", "-3.4e38", "1e999", "nan", "inf", "NA", "*")
+  expect refusal("{header}NODATA_value 0\n{words.join(" ")}")
+    == "the height in row {at / 3 + 1}, column {at % 3 + 1} is missing: found {words[at]}"
+}
+
+test "too few or too many heights are refused" {
+  expect refusal(header) == "expected 2 rows of 3 heights, but found 0 in all"
+  expect refusal("{header}1 2 3\n4 5") == "expected 2 rows of 3 heights, but found 5 in all"
+  expect refusal("{header}1 2 3\n4 5 6 7") == "expected 2 rows of 3 heights, but found 7 in all"
+  huge = header.replace("ncols 3\nnrows 2", "ncols 4294967296\nnrows 4294967296")
+  expect parse(huge) fails :wrong_count(_, _, 0)
+}
+
+test "a bad header is refused" {
+  expect refusal("") == "the header has no ncols"
+  expect refusal("{header}nrows 2") == "the header has nrows twice"
+  expect refusal("{header}xllcenter 2") == "the header has both xllcorner and xllcenter"
+  expect refusal(header.replace("3", "0")) == "ncols has to be a whole number, at least 1"
+  expect refusal(header.replace("200", "north")) == "yllcorner has to be a number"
+  expect refusal(header.replace("200", "1e20")) == "yllcorner is too far away to be in meters"
+  expect refusal(header.replace("size 10", "size 0.00027"))
+    == "cellsize has to be in meters, from 0.1 to 100000"
+}

@@ -18,9 +18,15 @@ pub fn Grid.at(self, column: Int, row: Int) -> read T {
   @cells[row * @columns + column]
 }
 
+// Like `at`, but a place outside the grid gets the value of the nearest cell.
+pub fn Grid.nearest(self, column: Int, row: Int) -> read T {
+  @at(column.clamp(0, @columns - 1), row.clamp(0, @rows - 1))
+}
+
 test "a grid is stored a row at a time" {
   grid = filled_by(3, 2, (column, row) => 10 * row + column)
   expect grid.cells == [0, 1, 2, 10, 11, 12]
   expect grid.at(2, 1) == 12
+  expect grid.nearest(-4, 7) == 10
   expect not grid.has(3, 0) and not grid.has(0, -1)
 }

@@ -1,0 +1,130 @@
+// Divides the air into cells. A stack of them stands on each height of the grid, and reaches up to
+// a level lid. Its layers follow the ground, and are thinnest there.
+//
+// Each cell surrounds a node, and the lowest node is on the ground, so the floor of the lowest cell
+// is the ground itself. The lid and the outermost ring of stacks are open to the air outside.
+//
+// Lengths are measured in the grid's cells, and not in meters.
+import arrays
+import ./forecast { Stability }
+import ./grid { Grid }
+import ./terrain { Terrain }
+
+pub const layers = 20
+
+// The least distance from the summit to the lid, in meters.
+const min_headroom = 100.0
+
+// Where the stacks stand along one side of the mesh, in rising order.
+pub data Axis { positions: List<Int> }
+
+// Returns the distance from a stack to the next one.
+pub fn Axis.gap(self, at: Int) -> F64 { F64(@positions[at + 1] - @positions[at]) }
+
+// Returns the width of a stack, which reaches halfway to each of its neighbors.
+pub fn Axis.width(self, at: Int) -> F64 { (@gap(at - 1) + @gap(at)) / 2.0 }
+
+// Surrounds `count` stacks with `apron` more on each side, whose gaps double as they go out.
+fn axis_with_apron(count: Size, apron: Size) -> Axis {
+  before = List.filled_by(apron, at => 1 - (1 << (apron - at)))
+  after = List.filled_by(apron, at => count - 2 + (2 << at))
+  Axis { positions: before + List.filled_by(count, at => at) + after }
+}
+
+// The layers of any stack, as shares of its depth.
+pub data Layering {
+  height: [F64; layers + 1],  // of each node above the ground, and last of the lid
+  gap: [F64; layers],         // from each node to the one above
+  thickness: [F64; layers],   // of each cell
+  tilt: [F64; layers + 1],    // the share of the ground's slope that's left at each node
+}
+
+// Each gap is `growth` times the one below it.
+fn Layering.new(growth: F64) -> Layering {
+  height: [F64; layers + 1] =
+    arrays.filled_by(at => (growth.powi(at) - 1.0) / (growth.powi(layers) - 1.0))
+  Layering {
+    height,
+    gap: arrays.filled_by(at => height[at + 1] - height[at]),
+    thickness: arrays.filled_by(at => (height[at + 1] - height[max(at - 1, 0)]) / 2.0),
+    tilt: arrays.map(height, share => 1.0 - share),
+  }
+}
+
+pub data Mesh {
+  xs: Axis,
+  ys: Axis,
+  depths: Grid<F64>,  // from the ground up to the lid
+  layering: Layering,
+  vertical_cost: F64,
+}
+
+// Returns how many stacks lie beyond each edge of the grid. They carry on at the heights of the
+// edge, and put the open sides about a grid's width away, where they hardly affect the mountain's
+// wind.
+pub fn apron(terrain: Terrain) -> Size {
+  reach = max(terrain.heights.columns, terrain.heights.rows)
+  var stacks = 2
+  while (1 << stacks) < reach { stacks += 1 }
+  stacks
+}
+
+pub fn Mesh.new(terrain: Terrain, stability: Stability) -> Mesh {
+  heights = terrain.heights
+  margin = apron(terrain)
+  xs = axis_with_apron(heights.columns, margin)
+  ys = axis_with_apron(heights.rows, margin)
+
+  // A bump that's one cell wide disturbs the air up to about this height.
+  bump_reach = 1.0 / stability.vertical_cost.sqrt()
+  summit = terrain.highest()
+  relief = (summit - terrain.lowest()) / terrain.cell_size
+  extent = F64(max(heights.columns, heights.rows))
+  headroom = max(max(extent * bump_reach, relief), min_headroom / terrain.cell_size)
+
+  depths = grid.filled_by(xs.positions.size, ys.positions.size, (column, row) => {
+    height = heights.nearest(column - margin, row - margin)
+    headroom + (summit - height) / terrain.cell_size
+  })
+
+  // This makes the lowest gap a fraction of `bump_reach`.
+  growth = (1.0 + (headroom + relief) / bump_reach).pow(1.0 / F64(layers))
+  Mesh { xs, ys, depths, layering: Layering(growth), vertical_cost: stability.vertical_cost }
+}
+
+// Returns false for the outermost ring, which stands for the air outside.
+pub fn Mesh.is_inside(self, column: Int, row: Int) -> Bool {
+  0 < column < @depths.columns - 1 and 0 < row < @depths.rows - 1
+}
+
+pub fn Mesh.floor_area(self, column: Int, row: Int) -> F64 { @xs.width(column) * @ys.width(row) }
+
+pub table Side | column_step: Int | row_step: Int {
+  west         | -1               | 0
+  east         | 1                | 0
+  south        | 0                | -1
+  north        | 0                | 1
+}
+
+// The boundary between a stack and its neighbor.
+pub data Wall {
+  width: F64,
+  depth: F64,
+  gap: F64,    // from the stack to its neighbor
+  slope: F64,  // of the ground, toward the neighbor
+}
+
+pub fn Wall.area(self) -> F64 { @width * @depth }
+
+pub inline fn Mesh.wall(self, column: Int, row: Int, side: Side) -> Wall {
+  (width, gap) = match side {
+    :west => (@ys.width(row), @xs.gap(column - 1))
+    :east => (@ys.width(row), @xs.gap(column))
+    :south => (@xs.width(column), @ys.gap(row - 1))
+    :north => (@xs.width(column), @ys.gap(row))
+  }
+
+  near = @depths.at(column, row)
+  far = @depths.at(column + side.column_step, row + side.row_step)
+  Wall { width, depth: (near + far) / 2.0, gap, slope: (near - far) / gap }
+}

@@ -23,6 +23,10 @@ pub fn Grid.nearest(self, column: Int, row: Int) -> read T {
   @at(column.clamp(0, @columns - 1), row.clamp(0, @rows - 1))
 }
 
+pub fn Grid.map<T, U>(self, f: pure fn(T) -> U) -> Grid<U> {
+  Grid { columns: @columns, rows: @rows, cells: parallel.map(@cells, f) }
+}
+
 test "a grid is stored a row at a time" {
   grid = filled_by(3, 2, (column, row) => 10 * row + column)
   expect grid.cells == [0, 1, 2, 10, 11, 12]

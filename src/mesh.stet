@@ -12,6 +12,9 @@ import ./terrain { Terrain }
 
 pub const layers = 20
 
+// A number for each cell of a stack, from the ground up.
+pub type Layers = [F64; layers]
+
 // The least distance from the summit to the lid, in meters.
 const min_headroom = 100.0
 
@@ -34,8 +37,8 @@ fn axis_with_apron(count: Size, apron: Size) -> Axis {
 // The layers of any stack, as shares of its depth.
 pub data Layering {
   height: [F64; layers + 1],  // of each node above the ground, and last of the lid
-  gap: [F64; layers],         // from each node to the one above
-  thickness: [F64; layers],   // of each cell
+  gap: Layers,                // from each node to the one above
+  thickness: Layers,          // of each cell
   tilt: [F64; layers + 1],    // the share of the ground's slope that's left at each node
 }
 

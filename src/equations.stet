@@ -159,3 +159,11 @@ pub simd fn solve_stack(
   for layer in reverse 1..layers { own[layer - 1] -= ratio[layer - 1] * own[layer] }
   own
 }
+
+// Returns how far the air that a potential draws into each cell falls short of `wanted`.
+pub fn shortfall(mesh: Mesh, potential: Field, wanted: Field) -> Field {
+  field(mesh, (column, row) => {
+    drawn = inflow(mesh, potential, column, row)
+    arrays.filled_by(layer => wanted.at(column, row)[layer] - drawn[layer])
+  })
+}

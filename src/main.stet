@@ -2,14 +2,21 @@
 import cli
 import io
 import system
+import ./forecast { Bearing, Forecast, Speed, Stability }
 import ./terrain
+import ./wind
 
 // Shows how a forecast wind flows over a ski mountain.
 data Options {
-  grid: cli.File,  // the heights, as an Esri ASCII grid in meters
+  grid: cli.File,                   // the heights, as an Esri ASCII grid in meters
+  speed: Speed,                     // the forecast wind, in m/s at 10 m above open ground
+  from: Bearing,                    // where it comes from: 0 is north and 90 is east
+  stability: Stability = :neutral,  // stable air goes around peaks more than over them
 }
 
-Options is cli.Cli { grid as "GRID" }
+Options is cli.Cli {
+  grid as "GRID", speed as "--speed M/S", from as "--from DEGREES", stability as "--stability"
+}
 
 // Why a run ended without a whole report.
 data Failure { exit_code: u8, message: Text }
@@ -25,7 +32,10 @@ fn read_file(file: cli.File) -> Text {
 fn run(options: Options) {
   text = read_file(options.grid)
   ground = terrain.parse(text) catch e { fail refused(options.grid, e.text()) }
-  Console.print("Ground from {ground.lowest()} to {ground.highest()} m")
+  regional = Forecast { speed: options.speed, from: options.from, stability: options.stability }
+  winds = wind.near_ground(ground, regional) catch e { fail refused(options.grid, e.text()) }
+  strongest = winds.cells.map(each => each.length()).max() else panic("a grid has a cell")
+  Console.print("The strongest wind is {strongest.to_fixed(1)} m/s")
 }
 
 fn main() -> u8 {

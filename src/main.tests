@@ -12,17 +12,33 @@ fn failed(exit_code: u8, message: Str) -> CommandResult {
   CommandResult { exit_code, stderr: "skiwind: {message}\n" }
 }
 
-test "a grid is read" with scenarios {
+test "the wind is solved" with scenarios {
   with_tool(() => {
-    expect run_command("level.asc") == CommandResult { stdout: "Ground from 5 to 5 m\n" }
+    expect run_command("level.asc --speed 8 --from 270")
+      == CommandResult { stdout: "The strongest wind is 8.0 m/s\n" }
   })
 }
 
 test "a grid with a missing height is refused, and so is a missing file" with scenarios {
   with_tool(() => {
     write_file("gap.asc", "{header}5 5 5\n5 5 -1\n")
-    expect run_command("gap.asc")
+    expect run_command("gap.asc --speed 8 --from 270")
       == failed(1, "gap.asc: the height in row 2, column 3 is missing: found -1")
-    expect run_command("none.asc") == failed(2, "none.asc: no such file or folder")
+    expect run_command("none.asc --speed 8 --from 270")
+      == failed(2, "none.asc: no such file or folder")
+  })
+}
+
+test "a forecast that's out of range is refused" with scenarios {
+  forecast = each(
+    "--speed -1 --from 0",
+    "--speed nan --from 0",
+    "--speed 5 --from 361",
+    "--speed 5",
+    "--speed 5 --from 0 --stability calm",
+  )
+  with_tool(() => {
+    outcome = run_command("level.asc {forecast}")
+    expect outcome.exit_code == 2 and outcome.stdout == ""
   })
 }

@@ -19,7 +19,7 @@ expect_text() {
 }
 
 printf 'ncols 2\nnrows 1\nxllcorner 0\nyllcorner 0\ncellsize 10\n5 -9999\n' > gap.asc
-expect_exit 1 "$PROGRAM" gap.asc
+expect_exit 1 "$PROGRAM" gap.asc --speed 10 --from 270
 expect_text err 'row 1, column 2 is missing'
 
 expect_exit 0 "$PROGRAM" --help

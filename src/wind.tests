@@ -1,0 +1,88 @@
+import vectors { vec3 }
+import ./forecast { Stability }
+import ./samples { Crags }
+
+fn westerly(stability: Stability) -> Forecast { Forecast { speed: 10.0, from: 270.0, stability } }
+
+fn hill(x: F64, y: F64) -> F64 { 40.0 * (-(x * x + y * y) / 3600.0).exp() }
+
+test "level ground leaves the forecast as it is" (stability: Stability) {
+  forecast = Forecast { speed: 12.0, from: 330.0, stability }
+  cell_size = each(0.1, 25.0, 100_000.0)
+  level = Terrain { ..samples.shaped(3, 2, (_, _) => 2000.0), cell_size }
+  for wind in near_ground(level, forecast).cells {
+    expect (wind - vec3(6.0, -6.0 * (3.0).sqrt(), 0.0)).length() < 1e-6
+  }
+}
+
+test "a calm forecast is calm everywhere" (crags: Crags) {
+  calm = Forecast { ..westerly(:neutral), speed: 0.0 }
+  expect near_ground(crags.terrain(), calm).cells.all(wind => wind.length() == 0.0)
+}
+
+// The map ζ → ζ - a / (ζ + ib) bends a level flow into an exact one over a long ridge. Stable air
+// obeys the same equation once heights are multiplied by the root of the vertical cost.
+const ridge_a = 15_000.0
+const ridge_b = 250.0
+
+// Returns the exact wind at a point, in a forecast of speed 1. It's none below the ground.
+fn ridge_wind(x: F64, z: F64) -> (F64, F64)? {
+  var s = x, t = z + ridge_b  // ζ + ib, which is found by iteration
+  for _ in 0..100 {
+    (s, t) = (
+      x + ridge_a * s / (s * s + t * t),
+      max(z + ridge_b - ridge_a * t / (s * s + t * t), ridge_b / 2.0),
+    )
+  }
+
+  if t < ridge_b { return none }
+
+  scale = ridge_a / (s * s + t * t).powi(2)
+  (real, imaginary) = (1.0 + scale * (s * s - t * t), -2.0 * scale * s * t)
+  (real / (real * real + imaginary * imaginary), imaginary / (real * real + imaginary * imaginary))
+}
+
+fn ridge_height(x: F64) -> F64 {
+  var s = x
+  for _ in 0..100 { s = x + ridge_a * s / (s * s + ridge_b * ridge_b) }
+  ridge_a * ridge_b / (s * s + ridge_b * ridge_b)
+}
+
+test "the wind over a long ridge matches the exact solution" {
+  stability = each(Stability.all)
+  stretch = stability.vertical_cost.sqrt()
+  ridge = samples.shaped(301, 1, (x, _) => ridge_height(x) / stretch)
+  winds = near_ground(ridge, westerly(stability))
+  expect winds.at(150, 0).x > 11.5  // The exact speed over the crest is 12 m/s or more.
+  for column in 100..=200 {
+    x = 10.0 * F64(column - 150)
+    (u, w) = ridge_wind(x, ridge_height(x) + 10.0 * stretch) else panic("it's above the ground")
+    expect (winds.at(column, 0) - vec3(u, 0.0, w / stretch).scale(10.0)).length() < 0.1
+  }
+}
+
+test "stable air goes around a hill more than unstable air does" {
+  ground = samples.shaped(21, 21, (x, y) => hill(x, y))
+  var last_turn = 0.0, last_climb = 10.0
+  for stability in Stability.all {
+    flank = near_ground(ground, westerly(stability)).at(6, 13)
+    expect flank.y > last_turn and 0.0 < flank.z / flank.x < last_climb
+    (last_turn, last_climb) = (flank.y, flank.z / flank.x)
+  }
+}
+
+test "turning the ground and the forecast turns the wind" (crags: Crags, stability: Stability) {
+  ground = crags.terrain()
+  (columns, rows) = (crags.columns, crags.rows)
+  heights =
+    grid.filled_by(rows, columns, (column, row) => ground.heights.at(columns - 1 - row, column))
+  winds = near_ground(ground, Forecast { speed: 10.0, from: 20.0, stability })
+  turned =
+    near_ground(Terrain { ..ground, heights }, Forecast { speed: 10.0, from: 110.0, stability })
+  for row in 0..rows {
+    for column in 0..columns {
+      wind = winds.at(column, row)
+      expect (turned.at(row, columns - 1 - column) - vec3(wind.y, -wind.x, wind.z)).length() < 0.01
+    }
+  }
+}

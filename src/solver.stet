@@ -6,12 +6,13 @@ import ./equations { Field }
 import ./flow { Flow }
 import ./grid
 import ./mesh { Mesh, Side, layers }
+import ./multigrid
 
 // The most that a cell may be out of balance, as a share of the wind through an area like its
 // floor. A Flow makes up that difference in its vertical wind.
 const tolerance = 1e-6
 
-// Real mountains take a few dozen rounds.
+// Real mountains take 10 to 20 rounds, and random spikes a few hundred.
 const max_rounds = 2000
 
 pub type Unsettled {}
@@ -66,16 +67,14 @@ fn is_within(mesh: Mesh, shortfall: Field, limit: F64) -> Bool {
 }
 
 fn search(mesh: Mesh, wanted: Field, rounds: Int) -> Field {
+  levels = multigrid.levels_below(mesh)
   blank = equations.field(mesh, (_, _) => equations.zeros)
   var potential = copy blank, direction = copy blank, shortfall = copy wanted, last_size = 1.0
   for _ in 0..rounds {
     // Aim lower than the tolerance, since rounding makes this running shortfall drift.
     if is_within(mesh, shortfall, tolerance / 2.0) { break }
 
-    guess = equations.field(
-      mesh,
-      (column, row) => equations.solve_stack(mesh, blank, column, row, shortfall.at(column, row)),
-    )
+    guess = multigrid.guess(mesh, levels, shortfall)
     size = dot(shortfall, guess)
     blend(edit direction, size / last_size, guess, 1.0)
     last_size = size

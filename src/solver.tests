@@ -119,3 +119,9 @@ test "a NaN is never taken for a solution" {
   broken = equations.field(mesh, (_, _) => [F64.nan(); layers])
   expect not is_solution(mesh, broken, equations.forecast_outflow(mesh, vec2(1.0, 0.0)))
 }
+
+test "a hill is solved in a few rounds" {
+  hill = samples.shaped(40, 30, (x, y) => 60.0 * (-(x * x + y * y) / 8000.0).exp())
+  mesh = Mesh(hill, each(Stability.all))
+  _ = find_potential(mesh, equations.forecast_outflow(mesh, vec2(0.6, 0.8)), 15)
+}

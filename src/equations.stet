@@ -63,6 +63,11 @@ pub fn side_outflow(
   })
 }
 
+pub fn vertical_wind(mesh: Mesh, potential: Field, column: Int, row: Int, layer: Int) -> F64 {
+  thickness = mesh.depths.at(column, row) * mesh.layering.thickness[layer]
+  rise_across(potential.at(column, row), layer) / (thickness * mesh.vertical_cost)
+}
+
 // Returns how much a potential rises from a cell's floor to its ceiling.
 fn rise_across(potential: Layers, layer: Int) -> F64 {
   above = if layer + 1 < layers { potential[layer + 1] } else { 0.0 }

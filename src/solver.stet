@@ -23,10 +23,13 @@ pub Unsettled is Shown {
   }
 }
 
+pub data Solution { potential: Field, flow: Flow }
+
 // Returns the flow that conserves air and is nearest to a uniform wind of speed 1.
-pub fn solve(mesh: Mesh, heading: Vec2<F64>) -> Flow {
+pub fn solve(mesh: Mesh, heading: Vec2<F64>) -> Solution {
   potential = find_potential(mesh, equations.forecast_outflow(mesh, heading), max_rounds)
-  Flow(sides(mesh, heading, potential, :east), sides(mesh, heading, potential, :north))
+  (east, north) = (sides(mesh, heading, potential, :east), sides(mesh, heading, potential, :north))
+  Solution { potential, flow: Flow(east, north) }
 }
 
 // Returns the air through one side of each stack. Walls within the outermost ring are left at zero.

@@ -85,9 +85,8 @@ test "the flow is the smallest change that conserves air" (
 ) {
   mesh = Mesh(crags.terrain(), stability)
   heading = Forecast { speed: 1.0, from: F64(from) * 1.4, stability }.heading()
-  potential = find_potential(mesh, equations.forecast_outflow(mesh, heading), max_rounds)
+  Solution { potential, flow: solved } = solve(mesh, heading)
   model = model_of(mesh, Vec3.of(heading, 0.0), potential)
-  solved = solve(mesh, heading)
   for row in 1..potential.rows - 1 {
     for column in 1..potential.columns - 1 {
       stack = solved.stack(column, row)

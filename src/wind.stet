@@ -1,10 +1,10 @@
 // The wind near the ground, which is what moves snow and swings chairs.
 import vectors { Vec3, vec2 }
-import ./flow { Flow, Stack }
+import ./equations
 import ./forecast { Forecast }
 import ./grid { Grid }
 import ./mesh { Mesh }
-import ./solver
+import ./solver { Solution }
 import ./terrain { Terrain }
 
 // In meters above the ground. Forecasts are given for this height, and chairs hang at about it.
@@ -26,28 +26,26 @@ pub fn near_ground(terrain: Terrain, forecast: Forecast) -> Winds {
   })
 }
 
-fn at_height(air: Mesh, solved: Flow, column: Int, row: Int, height: F64) -> Vec3<F64> {
+fn at_height(air: Mesh, solved: Solution, column: Int, row: Int, height: F64) -> Vec3<F64> {
   share = height / air.depths.at(column, row)
   layer = air.layering.height.partition_point(node => node <= share) - 1
   upper_weight = (share - air.layering.height[layer]) / air.layering.gap[layer]
-  stack = solved.stack(column, row)
-  lower = at_node(air, stack, column, row, layer).scale(1.0 - upper_weight)
-  upper = at_node(air, stack, column, row, layer + 1).scale(upper_weight)
-  (lower + upper).scale(solved.unit)
+  lower = at_node(air, solved, column, row, layer)
+  upper = at_node(air, solved, column, row, layer + 1)
+  lower.scale(1.0 - upper_weight) + upper.scale(upper_weight)
 }
 
-// Averages the speeds through a cell's opposite faces. The result is in the Flow's unit.
-fn at_node(air: Mesh, stack: Stack, column: Int, row: Int, layer: Int) -> Vec3<F64> {
-  (west, east) = (air.wall(column, row, :west), air.wall(column, row, :east))
-  (south, north) = (air.wall(column, row, :south), air.wall(column, row, :north))
+fn at_node(air: Mesh, solved: Solution, column: Int, row: Int, layer: Int) -> Vec3<F64> {
+  // The horizontal wind is the mean of the speeds through opposite faces.
+  stack = solved.flow.stack(column, row)
   level = vec2(
-    F64(stack.west[layer]) / west.area() + F64(stack.east[layer]) / east.area(),
-    F64(stack.south[layer]) / south.area() + F64(stack.north[layer]) / north.area(),
-  ).scale(0.5 / air.layering.thickness[layer])
+    F64(stack.west[layer]) / air.wall(column, row, :west).area()
+      + F64(stack.east[layer]) / air.wall(column, row, :east).area(),
+    F64(stack.south[layer]) / air.wall(column, row, :south).area()
+      + F64(stack.north[layer]) / air.wall(column, row, :north).area(),
+  ).scale(solved.flow.unit / (2.0 * air.layering.thickness[layer]))
 
-  // Air rises by following its layer uphill, and by crossing it. The lowest node is on the ground.
-  uphill =
-    vec2(east.slope - west.slope, north.slope - south.slope).scale(air.layering.tilt[layer] / 2.0)
-  crossing = if layer == flow.ground { 0 } else { (stack.up[layer] + stack.up[layer + 1]) / 2 }
-  Vec3.of(level, level.dot(uphill) + F64(crossing) / air.floor_area(column, row))
+  // The vertical wind could be had from the faces too, as the flow across the layer plus the climb
+  // along it. But beside a cliff those are huge and nearly cancel, and their sum is mostly error.
+  Vec3.of(level, equations.vertical_wind(air, solved.potential, column, row, layer))
 }

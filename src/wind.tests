@@ -86,3 +86,10 @@ test "turning the ground and the forecast turns the wind" (crags: Crags, stabili
     }
   }
 }
+
+test "a sheer cliff speeds the wind up, but not absurdly" {
+  mesa = samples.shaped(21, 21, (x, y) => if x.hypot(y) < 60.0 { 1000.0 } else { 0.0 })
+  winds = near_ground(mesa, westerly(:neutral))
+  expect winds.cells.any(wind => wind.length() > 15.0)
+  expect winds.cells.all(wind => wind.length() < 30.0)
+}

@@ -1,4 +1,5 @@
 // The ground, as it's read from an Esri ASCII grid. All lengths are in meters.
+import vectors { Vec2, vec2 }
 import ./grid { Grid }
 
 // No ground is outside this range, but the usual markers for a gap, such as -9999 and 32767, are.
@@ -134,3 +135,18 @@ pub fn parse(text: Str) -> Terrain {
 
 pub fn Terrain.lowest(self) -> F64 { @heights.cells.min() else panic("a grid has a cell") }
 pub fn Terrain.highest(self) -> F64 { @heights.cells.max() else panic("a grid has a cell") }
+
+pub fn Terrain.far_corner(self) -> Vec2<F64> {
+  size = vec2(F64(@heights.columns), F64(@heights.rows)).scale(@cell_size)
+  vec2(@corner.x + size.x, @corner.y + size.y)
+}
+
+// A point on the edge counts.
+pub fn Terrain.contains(self, point: Point) -> Bool {
+  @corner.x <= point.x <= @far_corner().x and @corner.y <= point.y <= @far_corner().y
+}
+
+// Returns a point's column and row, which are whole numbers at the center of a cell.
+pub fn Terrain.in_cells(self, point: Point) -> Vec2<F64> {
+  vec2((point.x - @corner.x) / @cell_size - 0.5, (point.y - @corner.y) / @cell_size - 0.5)
+}

@@ -43,3 +43,10 @@ test "a bad header is refused" {
   expect refusal(header.replace("size 10", "size 0.00027"))
     == "cellsize has to be in meters, from 0.1 to 100000"
 }
+
+test "points are placed on the grid" {
+  terrain = parse("{header}1 2 3 4 5 6")
+  expect terrain.in_cells(Point { x: 125.0, y: 200.0 }) == vec2(2.0, -0.5)
+  expect terrain.contains(Point { x: 130.0, y: 200.0 })
+  expect not terrain.contains(Point { x: 130.1, y: 200.0 })
+}

@@ -3,19 +3,25 @@ import cli
 import io
 import system
 import ./forecast { Bearing, Forecast, Speed, Stability }
-import ./terrain
-import ./wind
+import ./places { Places }
+import ./report
+import ./terrain { Terrain }
 
 // Shows how a forecast wind flows over a ski mountain.
 data Options {
   grid: cli.File,                   // the heights, as an Esri ASCII grid in meters
+  places: cli.File?,                // the named slopes and lifts
   speed: Speed,                     // the forecast wind, in m/s at 10 m above open ground
   from: Bearing,                    // where it comes from: 0 is north and 90 is east
   stability: Stability = :neutral,  // stable air goes around peaks more than over them
 }
 
 Options is cli.Cli {
-  grid as "GRID", speed as "--speed M/S", from as "--from DEGREES", stability as "--stability"
+  grid as "GRID",
+  places as "PLACES",
+  speed as "--speed M/S",
+  from as "--from DEGREES",
+  stability as "--stability"
 }
 
 // Why a run ended without a whole report.
@@ -29,13 +35,25 @@ fn read_file(file: cli.File) -> Text {
   io.read_text(file.path()) catch e { fail Failure { exit_code: 2, message: e.unquoted() } }
 }
 
+fn read_terrain(file: cli.File) -> Terrain {
+  text = read_file(file)
+  terrain.parse(text) catch e { fail refused(file, e.text()) }
+}
+
+fn read_places(named: cli.File?, ground: Terrain) -> Places {
+  file = named else return Places {}
+  text = read_file(file)
+  places.parse(text, ground) catch e { fail refused(file, e.text()) }
+}
+
 fn run(options: Options) {
-  text = read_file(options.grid)
-  ground = terrain.parse(text) catch e { fail refused(options.grid, e.text()) }
+  ground = read_terrain(options.grid)
+  named = read_places(options.places, ground)
   regional = Forecast { speed: options.speed, from: options.from, stability: options.stability }
-  winds = wind.near_ground(ground, regional) catch e { fail refused(options.grid, e.text()) }
-  strongest = winds.cells.map(each => each.length()).max() else panic("a grid has a cell")
-  Console.print("The strongest wind is {strongest.to_fixed(1)} m/s")
+  output = report.write(ground, named, regional) catch e { fail refused(options.grid, e.text()) }
+  io.with_stdout(printer => printer(output)) catch e {
+    fail Failure { exit_code: 3, message: "the report is incomplete: {e.text()}" }
+  }
 }
 
 fn main() -> u8 {

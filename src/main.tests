@@ -12,10 +12,30 @@ fn failed(exit_code: u8, message: Str) -> CommandResult {
   CommandResult { exit_code, stderr: "skiwind: {message}\n" }
 }
 
-test "the wind is solved" with scenarios {
+test "each lift's crosswind is reported" with scenarios {
   with_tool(() => {
-    expect run_command("level.asc --speed 8 --from 270")
-      == CommandResult { stdout: "The strongest wind is 8.0 m/s\n" }
+    write_file("places", "lift Across: 50,0 50,200\nlift Along: 0,50 300,50\n")
+    expect run_command("level.asc places --speed 8 --from 270 --stability very-stable")
+      == CommandResult {
+        stdout: """
+          Forecast  8 m/s from 270°, in very stable air
+          Ground    3 by 2 cells of 100 m, from 5 to 5 m high
+          Wind      8.0 to 8.0 m/s, at 10 m above the ground
+
+          Lift    Strongest crosswind  From      Where
+          Across              8.0 m/s  the left  0 m of 200 m
+          Along               0.0 m/s  -         -
+
+          """,
+      }
+  })
+}
+
+test "a mistake in the places is refused" with scenarios {
+  with_tool(() => {
+    write_file("places", "lift Short: 50,0\n")
+    expect run_command("level.asc places --speed 8 --from 270")
+      == failed(1, "places: line 1: a lift needs at least 2 different points")
   })
 }
 

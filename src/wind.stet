@@ -1,5 +1,5 @@
 // The wind near the ground, which is what moves snow and swings chairs.
-import vectors { Vec3, vec2 }
+import vectors { Vec2, Vec3, vec2 }
 import ./equations
 import ./forecast { Forecast }
 import ./grid { Grid }
@@ -24,6 +24,18 @@ pub fn near_ground(terrain: Terrain, forecast: Forecast) -> Winds {
   grid.filled_by(terrain.heights.columns, terrain.heights.rows, (column, row) => {
     at_height(air, solved, column + margin, row + margin, height).scale(forecast.speed)
   })
+}
+
+// Blends the horizontal winds of the four cells around a place, which is given in cells. The outer
+// half of a cell on the edge has that cell's wind.
+pub fn between_cells(winds: Winds, place: Vec2<F64>) -> Vec2<F64> {
+  column = place.x.floor().to_int() else panic("the place is on the grid")
+  row = place.y.floor().to_int() else panic("the place is on the grid")
+  (east, north) = (place.x - F64(column), place.y - F64(row))
+  lower = winds.nearest(column, row).scale(1.0 - east) + winds.nearest(column + 1, row).scale(east)
+  upper = winds.nearest(column, row + 1).scale(1.0 - east)
+    + winds.nearest(column + 1, row + 1).scale(east)
+  (lower.scale(1.0 - north) + upper.scale(north)).xy()
 }
 
 fn at_height(air: Mesh, solved: Solution, column: Int, row: Int, height: F64) -> Vec3<F64> {

@@ -25,10 +25,6 @@ pub inline fn field(mesh: Mesh, value: pure fn(Int, Int) -> Layers) -> Field {
   })
 }
 
-fn speed_toward(wind: Vec2<F64>, side: Side) -> F64 {
-  wind.x * F64(side.column_step) + wind.y * F64(side.row_step)
-}
-
 // Returns the net flow of a uniform wind out of each cell. Only the lowest have any: it's what
 // would have come up through the ground.
 pub fn forecast_outflow(mesh: Mesh, wind: Vec2<F64>) -> Field {
@@ -36,7 +32,7 @@ pub fn forecast_outflow(mesh: Mesh, wind: Vec2<F64>) -> Field {
     var outflow = zeros
     for side in Side.all {
       wall = mesh.wall(column, row, side)
-      outflow[0] -= speed_toward(wind, side) * wall.slope * wall.width * wall.gap / 2.0
+      outflow[0] -= wind.dot(side.direction()) * wall.slope * wall.width * wall.gap / 2.0
     }
 
     outflow
@@ -56,7 +52,7 @@ pub fn side_outflow(
   near = potential.at(column, row)
   far = potential.at(column + side.column_step, row + side.row_step)
   arrays.filled_by(layer => {
-    along = speed_toward(wind, side) + (far[layer] - near[layer]) / wall.gap
+    along = wind.dot(side.direction()) + (far[layer] - near[layer]) / wall.gap
     rise = (rise_across(near, layer) + rise_across(far, layer)) / 2.0
     wall.area() * mesh.layering.thickness[layer] * along
       - wall.width * wall.slope * mesh.layering.tilt[layer] * rise

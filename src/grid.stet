@@ -18,6 +18,12 @@ pub fn Grid.at(self, column: Int, row: Int) -> read T {
   @cells[row * @columns + column]
 }
 
+pub fn Grid.set(edit self, column: Int, row: Int, take value: T) {
+  require @has(column, row)
+
+  @cells[row * @columns + column] = value
+}
+
 // Like `at`, but a place outside the grid gets the value of the nearest cell.
 pub fn Grid.nearest(self, column: Int, row: Int) -> read T {
   @at(column.clamp(0, @columns - 1), row.clamp(0, @rows - 1))

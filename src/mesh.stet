@@ -6,6 +6,7 @@
 //
 // Lengths are measured in the grid's cells, and not in meters.
 import arrays
+import vectors { Vec2, vec2 }
 import ./forecast { Stability }
 import ./grid { Grid }
 import ./terrain { Terrain }
@@ -108,6 +109,8 @@ pub table Side | column_step: Int | row_step: Int {
   south        | 0                | -1
   north        | 0                | 1
 }
+
+pub fn Side.direction(self) -> Vec2<F64> { vec2(F64(@column_step), F64(@row_step)) }
 
 // The boundary between a stack and its neighbor.
 pub data Wall {

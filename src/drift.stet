@@ -1,0 +1,103 @@
+// Where the wind takes snow from, and where it leaves it.
+//
+// Above a threshold, the wind can carry a load of snow that grows with the cube of its speed. The
+// load travels with the wind, and takes some distance to catch up with what the wind can carry. So
+// snow is picked up where the wind quickens, and dropped where it slows or its streams crowd
+// together.
+import vectors { Vec2, Vec3 }
+import ./forecast { Speed }
+import ./grid { Grid }
+import ./mesh { Side }
+import ./wind { Winds }
+
+// Fresh, dry snow starts to drift in about this wind, in m/s.
+pub const default_threshold = 5.0
+
+// Lettau's law is load = factor × speed² × (speed - threshold), in kilograms a second across each
+// meter. This factor gives about 0.1 at 15 m/s, as Tabler's field measurements do.
+const load_factor = 5e-5
+
+// The distance in which a load gets most of the way to what the wind can carry, in meters.
+const settling_distance = 50.0
+
+// Turns kilograms a second on a square meter into centimeters a day of drifts that weigh 300 kg/m³.
+const to_depth_per_day = 86_400.0 * 100.0 / 300.0
+
+// A smaller change than this, in centimeters a day, doesn't count as a gain or a loss.
+pub const noticeable = 0.5
+
+// What happens on one cell. `change` is in centimeters a day, and is positive where snow collects.
+pub data Drift { speed: F64, change: F64 }
+
+pub fn Drift.gains(self) -> Bool { @change >= noticeable }
+pub fn Drift.loses(self) -> Bool { @change <= -noticeable }
+
+// What one cell's wind does to snow.
+data Carrier { heading: Vec2<F64>, capacity: F64 }
+
+fn Carrier.new(wind: Vec3<F64>, threshold: Speed) -> Carrier {
+  speed = wind.length()
+  capacity = if speed > threshold { load_factor * speed * speed * (speed - threshold) } else { 0.0 }
+  Carrier { heading: wind.xy().normalize_or_zero(), capacity }
+}
+
+pub fn over(winds: Winds, cell_size: F64, threshold: Speed) -> Grid<Drift> {
+  carriers = winds.map(each => Carrier(each, threshold))
+  loads = steady_loads(carriers, cell_size / settling_distance)
+  grid.filled_by(winds.columns, winds.rows, (column, row) => {
+    excess = loads.at(column, row) - carriers.at(column, row).capacity
+    Drift {
+      speed: winds.at(column, row).length(),
+      change: excess / settling_distance * to_depth_per_day,
+    }
+  })
+}
+
+// Sweeps the grid from each corner in turn, so that every stream is followed downwind by some
+// sweep. The loads rise from zero toward a limit, so the sweeps come to an end.
+fn steady_loads(carriers: Grid<Carrier>, catch_up: F64) -> Grid<F64> {
+  var loads = carriers.map(_ => 0.0)
+  loop {
+    var is_steady = true
+    for (eastward, northward) in [(true, true), (false, true), (false, false), (true, false)] {
+      for y in 0..loads.rows {
+        for x in 0..loads.columns {
+          column = if eastward { x } else { loads.columns - 1 - x }
+          row = if northward { y } else { loads.rows - 1 - y }
+          load = balanced_load(carriers, loads, column, row, catch_up)
+          if load - loads.at(column, row) > 1e-12 * (1.0 + load) { is_steady = false }
+          loads.set(column, row, load)
+        }
+      }
+    }
+
+    if is_steady { return loads }
+  }
+}
+
+// Returns the load at which the snow that leaves a cell is what arrives, plus what's picked up
+// there.
+fn balanced_load(
+  carriers: Grid<Carrier>,
+  loads: Grid<F64>,
+  column: Int,
+  row: Int,
+  catch_up: F64,
+) -> F64 {
+  own = carriers.at(column, row)
+  var arriving = 0.0
+  for side in Side.all {
+    (x, y) = (column + side.column_step, row + side.row_step)
+
+    // Air from beyond the grid has the edge's wind, and brings a full load.
+    (heading, load) = if loads.has(x, y) {
+      (carriers.at(x, y).heading, loads.at(x, y))
+    } else {
+      (own.heading, own.capacity)
+    }
+
+    arriving += load * max(-heading.dot(side.direction()), 0.0)
+  }
+
+  (arriving + catch_up * own.capacity) / (own.heading.x.abs() + own.heading.y.abs() + catch_up)
+}

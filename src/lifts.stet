@@ -34,7 +34,7 @@ pub fn assess(lift: Place, ground: Terrain, winds: Winds) -> LiftOutlook {
 fn strongest(readings: [Crosswind]) -> Crosswind {
   require readings.size > 0
 
-  claim readings.has(result)
+  claim any reading in readings { identical(reading, result) }
   claim every reading in readings { reading.speed <= result.speed }
 
   var best = readings[0]

@@ -2,6 +2,7 @@
 import cli
 import io
 import system
+import ./drift
 import ./forecast { Bearing, Forecast, Speed, Stability }
 import ./places { Places }
 import ./report
@@ -9,11 +10,12 @@ import ./terrain { Terrain }
 
 // Shows how a forecast wind flows over a ski mountain.
 data Options {
-  grid: cli.File,                   // the heights, as an Esri ASCII grid in meters
-  places: cli.File?,                // the named slopes and lifts
-  speed: Speed,                     // the forecast wind, in m/s at 10 m above open ground
-  from: Bearing,                    // where it comes from: 0 is north and 90 is east
+  grid: cli.File,  // the heights, as an Esri ASCII grid in meters
+  places: cli.File?,  // the named slopes and lifts
+  speed: Speed,  // the forecast wind, in m/s at 10 m above open ground
+  from: Bearing,  // where it comes from: 0 is north and 90 is east
   stability: Stability = :neutral,  // stable air goes around peaks more than over them
+  threshold: Speed = drift.default_threshold,  // the wind at which snow starts to drift
 }
 
 Options is cli.Cli {
@@ -50,7 +52,10 @@ fn run(options: Options) {
   ground = read_terrain(options.grid)
   named = read_places(options.places, ground)
   regional = Forecast { speed: options.speed, from: options.from, stability: options.stability }
-  output = report.write(ground, named, regional) catch e { fail refused(options.grid, e.text()) }
+  output = report.write(ground, named, regional, options.threshold) catch e {
+    fail refused(options.grid, e.text())
+  }
+
   io.with_stdout(printer => printer(output)) catch e {
     fail Failure { exit_code: 3, message: "the report is incomplete: {e.text()}" }
   }

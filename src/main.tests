@@ -21,6 +21,7 @@ test "each lift's crosswind is reported" with scenarios {
           Forecast  8 m/s from 270°, in very stable air
           Ground    3 by 2 cells of 100 m, from 5 to 5 m high
           Wind      8.0 to 8.0 m/s, at 10 m above the ground
+          Drifting  on 100% of the ground, where the wind reaches 5 m/s
 
           Lift    Strongest crosswind  From      Where
           Across              8.0 m/s  the left  0 m of 200 m
@@ -28,6 +29,64 @@ test "each lift's crosswind is reported" with scenarios {
 
           """,
       }
+  })
+}
+
+// Writes a ridge that runs north and south, with its crest at x = 1010.
+fn write_ridge() {
+  heights =
+    List.filled_by(101, column => (100.0 * (-F64(column - 50).powi(2) / 100.0).exp()).to_fixed(2))
+  write_file(
+    "ridge.asc",
+    "ncols 101 nrows 1 xllcorner 0 yllcorner 0 cellsize 20\n{heights.join(" ")}",
+  )
+  write_file(
+    "places",
+    """
+      slope West: 760,0 960,0 960,20 760,20
+      slope East: 1100,0 1300,0 1300,20 1100,20
+      slope Both: 760,0 1300,0 1300,20 760,20
+      slope Foot: 1240,0 1400,0 1400,20 1240,20
+      """,
+  )
+}
+
+fn labels(forecast: Str) -> List<Text> {
+  lines = run_command("ridge.asc places {forecast}").stdout
+    .lines()
+    .map(line => line.words().map(word => "{word}"))
+  lines
+    .filter(words => words.first() is some("West" | "East" | "Both" | "Foot"))
+    .map(words => words[1])
+}
+
+test "the windward slope is scoured and the lee is loading, unless the wind is too weak"
+    with scenarios {
+  with_tool(() => {
+    write_ridge()
+    expect labels("--speed 12 --from 270") == ["scoured", "loading", "mixed", "loading"]
+
+    // The wind also slows as it nears the windward foot, until it's 300 m from the crest.
+    expect labels("--speed 12 --from 90") == ["loading", "scoured", "mixed", "loading"]
+    for forecast in [
+      "--speed 3 --from 270",
+      "--speed 12 --from 270 --threshold 20",
+      "--speed 12 --from 0",
+    ] {
+      expect labels(forecast) == List.filled(4, "unchanged")
+    }
+  })
+}
+
+test "a calm slope that collects snow is unchanged, with a warning" with scenarios {
+  with_tool(() => {
+    write_ridge()
+    forecast = "--speed 20 --from 270 --threshold 20"
+    expect labels(forecast)[3] == "unchanged"
+    expect run_command("ridge.asc places {forecast}").stdout
+        .lines()
+        .filter(line => line.starts_with("Warning"))
+      == ["Warning: no snow drifts on Foot, but some blows in and settles there."]
   })
 }
 

@@ -56,6 +56,9 @@ fn parse_line(line: Str, ground: Terrain) -> (Kind, Place) {
   name = unicode.trim(title.trim_prefix(word))
   words = listed else fail Mistake { problem: "expected a colon after the name" }
   if name.is_empty() { fail Mistake { problem: "a {kind.name} needs a name" } }
+  if name.chars.any(each => each.is_unsafe_to_print()) {
+    fail Mistake { problem: "the name has a control character" }
+  }
 
   // A point that's given twice in a row adds nothing, and would leave a lift with no direction.
   var points = words.words().map(each => parse_point(each, ground))

@@ -28,6 +28,7 @@ test "a mistake is refused, with its line" {
   expect refusal("\nrun A: 0,0 1,1") == "line 2: expected slope or lift at the start"
   expect refusal("lift A 0,0 1,1") == "line 1: expected a colon after the name"
   expect refusal("lift : 0,0 1,1") == "line 1: a lift needs a name"
+  expect refusal("lift A\u{1b}[2J: 0,0 1,1") == "line 1: the name has a control character"
   expect refusal("lift A: 1,1 1,1") == "line 1: a lift needs at least 2 different points"
   expect refusal("slope A: 0,0 1,1") == "line 1: a slope needs at least 3 different points"
   expect refusal("lift A: 0, 0 1,1") == "line 1: expected a point such as 400,950, but found 0,"

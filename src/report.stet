@@ -1,14 +1,22 @@
 // Puts the forecaster's report together.
 import unicode
-import ./forecast { Forecast }
+import ./drift { Drift }
+import ./forecast { Forecast, Speed }
+import ./grid { Grid }
 import ./lifts { LiftOutlook }
 import ./places { Places }
+import ./slopes { SlopeOutlook }
 import ./terrain { Terrain }
-import ./wind { Winds }
+import ./wind
 
-pub fn write(ground: Terrain, places: Places, forecast: Forecast) -> Text {
+pub fn write(ground: Terrain, places: Places, forecast: Forecast, threshold: Speed) -> Text {
   winds = wind.near_ground(ground, forecast)
-  var sections: List<Text> = [summary(ground, forecast, winds)]
+  drifts = drift.over(winds, ground.cell_size, threshold)
+  var sections: List<Text> = [summary(ground, forecast, drifts, threshold)]
+  if places.slopes.size > 0 {
+    sections.push(slope_table(slopes.assess(places.slopes, ground, drifts, threshold)))
+  }
+
   if places.lifts.size > 0 {
     sections.push(lift_table(places.lifts.map(lift => lifts.assess(lift, ground, winds))))
   }
@@ -16,16 +24,49 @@ pub fn write(ground: Terrain, places: Places, forecast: Forecast) -> Text {
   sections.join("\n")
 }
 
-fn summary(ground: Terrain, forecast: Forecast, winds: Winds) -> Text {
-  speeds = winds.cells.map(each => each.length())
+fn summary(ground: Terrain, forecast: Forecast, drifts: Grid<Drift>, threshold: Speed) -> Text {
+  speeds = drifts.cells.map(cell => cell.speed)
   weakest = speeds.min() else panic("a grid has a cell")
   strongest = speeds.max() else panic("a grid has a cell")
   """
     Forecast  {forecast.speed} m/s from {forecast.from}°, in {forecast.stability.name.replace("_", " ")} air
-    Ground    {winds.columns} by {winds.rows} cells of {ground.cell_size} m, from {ground.lowest().to_fixed(0)} to {ground.highest().to_fixed(0)} m high
+    Ground    {drifts.columns} by {drifts.rows} cells of {ground.cell_size} m, from {ground.lowest().to_fixed(0)} to {ground.highest().to_fixed(0)} m high
     Wind      {weakest.to_fixed(1)} to {strongest.to_fixed(1)} m/s, at {wind.reading_height} m above the ground
+    Drifting  on {share(drifts.cells, cell => cell.speed >= threshold)} of the ground, where the wind reaches {threshold} m/s
 
     """
+}
+
+// Returns the percentage of cells that pass a test. It's only 0% for none, and only 100% for all.
+fn share(cells: [Drift], passes: fn(Drift) -> Bool) -> Text {
+  count = cells.count(passes)
+  percent = (200 * count + cells.size) / (2 * cells.size)
+  if percent == 0 and count > 0 { return "<1%" }
+  if percent == 100 and count < cells.size { ">99%" } else { "{percent}%" }
+}
+
+fn slope_table(outlooks: [SlopeOutlook]) -> Text {
+  var rows: List<List<Text>> = [["Slope", "Label", "Top wind", "Losing", "Gaining", "Deepest gain"]]
+  var warnings = ""
+  for outlook in outlooks {
+    cells = outlook.cells
+    windiest = cells.max_by(cell => cell.speed) else panic("a slope has a cell")
+    deepest = cells.max_by(cell => cell.change) else panic("a slope has a cell")
+    rows.push([
+      outlook.name,
+      outlook.label.name,
+      "{windiest.speed.to_fixed(1)} m/s",
+      share(cells, cell => cell.loses()),
+      share(cells, cell => cell.gains()),
+      if deepest.gains() { "{deepest.change.to_fixed(1)} cm/day" } else { "-" },
+    ])
+
+    if outlook.collects_in_shelter() {
+      warnings += "Warning: no snow drifts on {outlook.name}, but some blows in and settles there.\n"
+    }
+  }
+
+  unicode.format_table(rows, [:left, :left, :right, :right, :right, :right]) + warnings
 }
 
 fn lift_table(outlooks: [LiftOutlook]) -> Text {
@@ -46,4 +87,10 @@ fn lift_table(outlooks: [LiftOutlook]) -> Text {
   }
 
   unicode.format_table(rows, [:left, :right, :left, :left])
+}
+
+test "a share is rounded, but never to none or all" {
+  cells = List.filled_by(1000, at => Drift { speed: F64(at), change: 0.0 })
+  expect [0.0, 1.0, 125.0, 999.0, 1000.0].map(limit => share(cells, cell => cell.speed < limit))
+    == ["0%", "<1%", "13%", ">99%", "100%"]
 }

@@ -1,0 +1,68 @@
+// A map made of characters, with north at the top.
+import ./grid { Grid }
+import ./outline { Cell }
+
+// The most characters across a map, inside its frame.
+pub type Width = Int where 10 <= it <= 1000, "has to be from 10 to 1000"
+
+pub type Canvas { marks: Grid<Char>, ground_columns: Size, ground_rows: Size }
+
+// Returns the size of a map that keeps the ground's shape, and fits in a square of this width. A
+// character is about twice as tall as it's wide.
+pub fn size_for(columns: Size, rows: Size, width: Width) -> (Size, Size) {
+  longest = max(columns, rows)
+  ((width * columns).ceil_div(longest), (width * rows).ceil_div(2 * longest))
+}
+
+// Makes a map in which each character shows the cells that it covers. Every cell is in some patch.
+pub fn of_patches<T: Copy>(
+  cells: Grid<T>,
+  size: (Size, Size),
+  mark: pure fn([T]) -> Char,
+) -> Canvas {
+  marks = patches(cells, size).map(patch => mark(patch))
+  Canvas { marks, ground_columns: cells.columns, ground_rows: cells.rows }
+}
+
+// Cuts a grid into `size` patches. If there are more patches than cells, some cells are repeated.
+pub fn patches<T: Copy>(cells: Grid<T>, size: (Size, Size)) -> Grid<List<T>> {
+  grid.filled_by(size.0, size.1, (x, y) => {
+    (west, east) = covered(x, size.0, cells.columns)
+    (south, north) = covered(y, size.1, cells.rows)
+    var patch = List<T>()
+    for row in south..north {
+      for column in west..east { patch.push(cells.at(column, row)) }
+    }
+
+    patch
+  })
+}
+
+// Returns the range of cells that one of `parts` equal parts stands for.
+fn covered(part: Int, parts: Int, cells: Int) -> (Int, Int) {
+  if parts <= cells { return (part * cells / parts, (part + 1) * cells / parts) }
+  middle = (2 * part + 1) * cells / (2 * parts)
+  (middle, middle + 1)
+}
+
+// Writes a short label on the map, centered on a cell as nearly as the frame allows.
+pub fn Canvas.label(edit self, cell: Cell, text: Str) {
+  chars = text.char_list().first_items(@marks.columns)
+  middle = (2 * cell.column + 1) * @marks.columns / (2 * @ground_columns)
+  start = (middle - chars.size / 2).clamp(0, @marks.columns - chars.size)
+  row = (2 * cell.row + 1) * @marks.rows / (2 * @ground_rows)
+  for at, char in chars { @marks.set(start + at, row, char) }
+}
+
+pub fn Canvas.text(self) -> Text { framed(@marks.map(char => "{char}"), 1) }
+
+// Draws a frame around a grid of texts, each of which is `width` characters wide.
+pub fn framed(texts: Grid<Text>, width: Int) -> Text {
+  rule = "─".repeat(texts.columns * width)
+  var out = "┌{rule}┐\n"
+  for row in reverse 0..texts.rows {
+    out += "│{List.filled_by(texts.columns, column => texts.at(column, row)).join("")}│\n"
+  }
+
+  out + "└{rule}┘\n"
+}

@@ -14,14 +14,9 @@ pub fn size_for(columns: Size, rows: Size, width: Width) -> (Size, Size) {
   ((width * columns).ceil_div(longest), (width * rows).ceil_div(2 * longest))
 }
 
-// Makes a map in which each character shows the cells that it covers. Every cell is in some patch.
-pub fn of_patches<T: Copy>(
-  cells: Grid<T>,
-  size: (Size, Size),
-  mark: pure fn([T]) -> Char,
-) -> Canvas {
-  marks = patches(cells, size).map(patch => mark(patch))
-  Canvas { marks, ground_columns: cells.columns, ground_rows: cells.rows }
+// The marks stand for ground with this many columns and rows of cells.
+pub fn Canvas.new(take marks: Grid<Char>, ground_columns: Size, ground_rows: Size) -> Canvas {
+  Canvas { marks, ground_columns, ground_rows }
 }
 
 // Cuts a grid into `size` patches. If there are more patches than cells, some cells are repeated.

@@ -18,7 +18,7 @@ test "every cell is in a patch, and no patch is empty" (
 
 test "north is at the top, and a label stays inside the frame" {
   cells = grid.filled_by(3, 2, (column, row) => column == 0 and row == 1)
-  var map = of_patches(cells, (6, 2), patch => if patch[0] { '#' } else { '.' })
+  var map = Canvas(patches(cells, (6, 2)).map(patch => if patch[0] { '#' } else { '.' }), 3, 2)
   map.label(Cell { column: 2, row: 0 }, "S12")
   expect map.text() == "┌──────┐\n│##....│\n│...S12│\n└──────┘\n"
 }

@@ -2,6 +2,7 @@
 import cli
 import io
 import system
+import ./canvas { Width }
 import ./drift
 import ./forecast { Bearing, Forecast, Speed, Stability }
 import ./places { Places }
@@ -16,6 +17,8 @@ data Options {
   from: Bearing,  // where it comes from: 0 is north and 90 is east
   stability: Stability = :neutral,  // stable air goes around peaks more than over them
   threshold: Speed = drift.default_threshold,  // the wind at which snow starts to drift
+  width: Width = 72,  // of the maps, in characters
+  no_maps: Bool,  // print only the summary and the tables
 }
 
 Options is cli.Cli {
@@ -52,7 +55,8 @@ fn run(options: Options) {
   ground = read_terrain(options.grid)
   named = read_places(options.places, ground)
   regional = Forecast { speed: options.speed, from: options.from, stability: options.stability }
-  output = report.write(ground, named, regional, options.threshold) catch e {
+  map_width: Width? = if options.no_maps { none } else { options.width }
+  output = report.write(ground, named, regional, options.threshold, map_width) catch e {
     fail refused(options.grid, e.text())
   }
 

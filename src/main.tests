@@ -15,7 +15,7 @@ fn failed(exit_code: u8, message: Str) -> CommandResult {
 test "each lift's crosswind is reported" with scenarios {
   with_tool(() => {
     write_file("places", "lift Across: 50,0 50,200\nlift Along: 0,50 300,50\n")
-    expect run_command("level.asc places --speed 8 --from 270 --stability very-stable")
+    expect run_command("level.asc places --speed 8 --from 270 --stability very-stable --no-maps")
       == CommandResult {
         stdout: """
           Forecast  8 m/s from 270°, in very stable air
@@ -23,9 +23,9 @@ test "each lift's crosswind is reported" with scenarios {
           Wind      8.0 to 8.0 m/s, at 10 m above the ground
           Drifting  on 100% of the ground, where the wind reaches 5 m/s
 
-          Lift    Strongest crosswind  From      Where
-          Across              8.0 m/s  the left  0 m of 200 m
-          Along               0.0 m/s  -         -
+          Lift       Strongest crosswind  From      Where
+          L1 Across              8.0 m/s  the left  0 m of 200 m
+          L2 Along               0.0 m/s  -         -
 
           """,
       }
@@ -55,9 +55,7 @@ fn labels(forecast: Str) -> List<Text> {
   lines = run_command("ridge.asc places {forecast}").stdout
     .lines()
     .map(line => line.words().map(word => "{word}"))
-  lines
-    .filter(words => words.first() is some("West" | "East" | "Both" | "Foot"))
-    .map(words => words[1])
+  lines.filter(words => words.first() is some("S1" | "S2" | "S3" | "S4")).map(words => words[2])
 }
 
 test "the windward slope is scoured and the lee is loading, unless the wind is too weak"
@@ -119,5 +117,26 @@ test "a forecast that's out of range is refused" with scenarios {
   with_tool(() => {
     outcome = run_command("level.asc {forecast}")
     expect outcome.exit_code == 2 and outcome.stdout == ""
+  })
+}
+
+test "the maps come before the tables, on any grid and at any width" with scenarios {
+  (heights, width) =
+    each(("level.asc", 10), ("level.asc", 1000), ("ridge.asc", 10), ("ridge.asc", 72))
+  with_tool(() => {
+    write_ridge()
+    write_file("places", "slope Bowl: 0,0 20,0 20,20\nlift Chair: 0,0 300,20")
+    sections = run_command("{heights} places --speed 12 --from 250 --width {width}").stdout
+      .split_text("\n\n")
+      .map(section => "{section.lines()[0].cut_text("  ").0}")
+    expect sections == [
+      "Forecast",
+      "Ground, with north at the top",
+      "Wind speed",
+      "Wind direction",
+      "Drifting snow",
+      "Slope",
+      "Lift",
+    ]
   })
 }

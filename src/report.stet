@@ -1,18 +1,33 @@
 // Puts the forecaster's report together.
 import unicode
+import ./canvas { Width }
 import ./drift { Drift }
 import ./forecast { Forecast, Speed }
 import ./grid { Grid }
 import ./lifts { LiftOutlook }
+import ./maps
 import ./places { Places }
 import ./slopes { SlopeOutlook }
 import ./terrain { Terrain }
 import ./wind
 
-pub fn write(ground: Terrain, places: Places, forecast: Forecast, threshold: Speed) -> Text {
+pub fn write(
+  ground: Terrain,
+  places: Places,
+  forecast: Forecast,
+  threshold: Speed,
+  map_width: Width?,
+) -> Text {
   winds = wind.near_ground(ground, forecast)
   drifts = drift.over(winds, ground.cell_size, threshold)
   var sections: List<Text> = [summary(ground, forecast, drifts, threshold)]
+  if map_width is some(width) {
+    sections.push(maps.heights(ground, places, width))
+    sections.push(maps.speeds(winds, width))
+    sections.push(maps.directions(winds, width))
+    sections.push(maps.drifting(drifts, ground, places, width))
+  }
+
   if places.slopes.size > 0 {
     sections.push(slope_table(slopes.assess(places.slopes, ground, drifts, threshold)))
   }
@@ -48,12 +63,12 @@ fn share(cells: [Drift], passes: fn(Drift) -> Bool) -> Text {
 fn slope_table(outlooks: [SlopeOutlook]) -> Text {
   var rows: List<List<Text>> = [["Slope", "Label", "Top wind", "Losing", "Gaining", "Deepest gain"]]
   var warnings = ""
-  for outlook in outlooks {
+  for at, outlook in outlooks {
     cells = outlook.cells
     windiest = cells.max_by(cell => cell.speed) else panic("a slope has a cell")
     deepest = cells.max_by(cell => cell.change) else panic("a slope has a cell")
     rows.push([
-      outlook.name,
+      "{maps.slope_key(at)} {outlook.name}",
       outlook.label.name,
       "{windiest.speed.to_fixed(1)} m/s",
       share(cells, cell => cell.loses()),
@@ -71,7 +86,7 @@ fn slope_table(outlooks: [SlopeOutlook]) -> Text {
 
 fn lift_table(outlooks: [LiftOutlook]) -> Text {
   var rows: List<List<Text>> = [["Lift", "Strongest crosswind", "From", "Where"]]
-  for outlook in outlooks {
+  for at, outlook in outlooks {
     crosswind = outlook.strongest
     speed = crosswind.speed.to_fixed(1)
     (from, place) = if speed == "0.0" {
@@ -83,7 +98,7 @@ fn lift_table(outlooks: [LiftOutlook]) -> Text {
       )
     }
 
-    rows.push([outlook.name, "{speed} m/s", from, place])
+    rows.push(["{maps.lift_key(at)} {outlook.name}", "{speed} m/s", from, place])
   }
 
   unicode.format_table(rows, [:left, :right, :left, :left])

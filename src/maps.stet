@@ -1,0 +1,140 @@
+// The report's maps, each with its title and key. A character shows the mean of the cells under it.
+import math
+import vectors { Vec3 }
+import ./canvas { Canvas, Width }
+import ./drift { Drift }
+import ./grid { Grid }
+import ./outline { Cell }
+import ./places { Places }
+import ./terrain { Terrain }
+import ./wind { Winds }
+
+// What the maps and the tables call the slope or the lift at this position in its list.
+pub fn slope_key(at: Int) -> Text { "S{at + 1}" }
+pub fn lift_key(at: Int) -> Text { "L{at + 1}" }
+
+fn mean(values: [F64]) -> F64 { math.sum(values) / F64(values.size) }
+
+const shades = [' ', '·', '░', '▒', '▓', '█']
+
+// A round range of values for each shade, from `first × step` up to the one that holds
+// `last × step`.
+data Bands { step: F64, first: F64, last: F64 }
+
+fn Bands.new(values: [F64]) -> Bands {
+  low = values.min() else panic("a grid has a cell")
+  high = values.max() else panic("a grid has a cell")
+  var scale = 1.0
+  loop {
+    for multiple in [1.0, 2.0, 3.0, 5.0] {
+      step = multiple * scale
+      bands = Bands { step, first: (low / step).floor(), last: (high / step).floor() }
+      if bands.last - bands.first < F64(shades.size) { return bands }
+    }
+
+    scale *= 10.0
+  }
+}
+
+fn Bands.shade(self, value: F64) -> Char {
+  shades[
+    ((value / @step).floor() - @first).to_int(0, shades.size - 1)
+      else panic("the bands hold every value")
+  ]
+}
+
+fn Bands.key(self, unit: Str) -> Text {
+  var entries = List<Text>(), band = @first
+  while band <= @last {
+    entries.push("[{@shade(band * @step)}] {(band * @step).to_fixed(0)}+")
+    band += 1.0
+  }
+
+  "{entries.join("  ")} {unit}\n"
+}
+
+// Returns a map that's shaded by value, and its key.
+fn shaded(values: Grid<F64>, width: Width, unit: Str) -> (Canvas, Text) {
+  // Rounding keeps the last digits of an even field from showing up as a pattern.
+  means = canvas.patches(values, canvas.size_for(values.columns, values.rows, width))
+    .map(patch => mean(patch).round_to(3))
+  bands = Bands(means.cells)
+  (Canvas(means.map(value => bands.shade(value)), values.columns, values.rows), bands.key(unit))
+}
+
+fn mark_places(edit map: Canvas, places: Places, ground: Terrain) {
+  routes = places.lifts.map(
+    lift => outline.cells_along(lift.points.map(point => ground.in_cells(point)), ground)
+  )
+  for route in routes {
+    for cell in route { map.label(cell, "•") }
+  }
+
+  // Lifts often share a station, so their keys go halfway along.
+  for at, route in routes { map.label(route[route.size / 2], lift_key(at)) }
+  for at, slope in places.slopes {
+    map.label(central(outline.cells_of(slope, ground)), slope_key(at))
+  }
+}
+
+// Returns the cell that's nearest to the middle of them all.
+fn central(cells: [Cell]) -> Cell {
+  (x, y) = (mean(cells.map(cell => F64(cell.column))), mean(cells.map(cell => F64(cell.row))))
+  cells.min_by(cell => (F64(cell.column) - x).hypot(F64(cell.row) - y))
+    else panic("a slope has a cell")
+}
+
+pub fn heights(ground: Terrain, places: Places, width: Width) -> Text {
+  var (map, key) = shaded(ground.heights.map<F64>(height => height), width, "m")
+  mark_places(edit map, places, ground)
+  "Ground, with north at the top\n{map.text()}{key}"
+}
+
+pub fn speeds(winds: Winds, width: Width) -> Text {
+  (map, key) = shaded(winds.map(each => each.length()), width, "m/s")
+  "Wind speed\n{map.text()}{key}"
+}
+
+// Each entry of the direction map is this many characters wide.
+const entry_width = 6
+
+pub fn directions(winds: Winds, width: Width) -> Text {
+  (columns, rows) = canvas.size_for(winds.columns, winds.rows, width)
+  size = (max(columns / entry_width, 1), rows)
+  entries = canvas.patches(winds, size).map(patch => direction(patch))
+  "Wind direction\n{canvas.framed(entries, entry_width)}Arrows fly with the wind. Numbers are the bearing that it comes from.\n"
+}
+
+// For winds from the north, the northeast and so on.
+const arrows = ['↓', '↙', '←', '↖', '↑', '↗', '→', '↘']
+
+fn direction(patch: [Vec3<F64>]) -> Text {
+  (east, north) = (mean(patch.map(each => each.x)), mean(patch.map(each => each.y)))
+  if east.hypot(north) < 0.05 { return " calm " }
+  angle = (-east).atan2(-north).to_degrees().round().to_int() else panic("the wind is finite")
+  bearing = angle.floor_mod(360)
+  " {arrows[(bearing + 22) / 45 % 8]}{bearing.zero_pad(3)} "
+}
+
+// In centimeters a day.
+const heavy = 5.0
+
+pub fn drifting(drifts: Grid<Drift>, ground: Terrain, places: Places, width: Width) -> Text {
+  patches = canvas.patches(
+    drifts.map(cell => cell.change),
+    canvas.size_for(drifts.columns, drifts.rows, width),
+  )
+  var map = Canvas(patches.map(patch => drift_mark(mean(patch))), drifts.columns, drifts.rows)
+  mark_places(edit map, places, ground)
+  key = "Scoured [=] {heavy}+  [-] {drift.noticeable}+   Loading [░] {drift.noticeable}+  [█] {heavy}+ cm/day\n"
+  "Drifting snow\n{map.text()}{key}"
+}
+
+fn drift_mark(change: F64) -> Char {
+  if change.abs() < drift.noticeable { return ' ' }
+  if change > 0.0 {
+    return if change >= heavy { '█' } else { '░' }
+  }
+
+  if change <= -heavy { '=' } else { '-' }
+}

@@ -20,6 +20,7 @@ pub data Terrain { corner: Point, cell_size: CellSize, heights: Grid<Height> }
 pub type GridError =
   | bad_header(Text)
   | missing_height(row: Int, column: Int, word: Text)
+  | uneven_row(row: Int, columns: Int, found: Int)
   | wrong_count(columns: Int, rows: Int, found: Int)
 
 pub GridError is Shown {
@@ -28,6 +29,8 @@ pub GridError is Shown {
       :bad_header(problem) => problem
       :missing_height(row, column, word) =>
         "the height in row {row}, column {column} is missing: found {word}"
+      :uneven_row(row, columns, found) =>
+        "row {row} has {found.with_noun("height", "heights")}, but ncols is {columns}"
       :wrong_count(columns, rows, found) => "expected {rows.with_noun("row", "rows")} of {columns.with_noun("height", "heights")}, but found {found} in all"
     }
   }
@@ -117,14 +120,28 @@ fn read_heights(words: [Str], columns: Size, rows: Size, gap_marker: F64?) -> Li
   heights
 }
 
-pub fn parse(text: Str) -> Terrain {
-  words = text.trim_prefix("\u{feff}").words().list()
+// The format lets a row run over several lines. But if each row has one line, a short one has lost
+// a height, even when a long one makes up the total.
+fn check_rows(text: Str, columns: Size, rows: Size) {
+  lines = text.lines()
+    .filter(line => line.words().first() is some(word) and not header_keys.has(word.lower_ascii()))
+  if lines.size != rows { return }
+  for at, line in lines {
+    found = line.words().count()
+    if found != columns { fail GridError.uneven_row(at + 1, columns, found) }
+  }
+}
+
+pub fn parse(file: Str) -> Terrain {
+  text = file.trim_prefix("\u{feff}")
+  words = text.words().list()
   (header, header_size) = split_header(words)
   columns = header.count("ncols")
   rows = header.count("nrows")
   cell_size = CellSize.of(header.number("cellsize"))
     else fail GridError.bad_header("cellsize has to be in meters, from 0.1 to 100000")
   corner = Point { x: header.edge("x", cell_size), y: header.edge("y", cell_size) }
+  check_rows(text, columns, rows)
 
   // The file begins with the northernmost row.
   listed = read_heights(words[header_size..], columns, rows, header.gap_marker())

@@ -27,8 +27,11 @@ test "a gap is refused wherever it is, and however it's marked" {
 
 test "too few or too many heights are refused" {
   expect refusal(header) == "expected 2 rows of 3 heights, but found 0 in all"
-  expect refusal("{header}1 2 3\n4 5") == "expected 2 rows of 3 heights, but found 5 in all"
-  expect refusal("{header}1 2 3\n4 5 6 7") == "expected 2 rows of 3 heights, but found 7 in all"
+  expect refusal("{header}1 2 3 4 5") == "expected 2 rows of 3 heights, but found 5 in all"
+  expect refusal("{header}1 2 3 4 5 6 7") == "expected 2 rows of 3 heights, but found 7 in all"
+  expect refusal("{header}1 2 3\n4 5") == "row 2 has 2 heights, but ncols is 3"
+  expect refusal("{header}1 2 3\n4 5 6 7") == "row 2 has 4 heights, but ncols is 3"
+  expect refusal("{header}1 2\n3 4 5 6") == "row 1 has 2 heights, but ncols is 3"
   huge = header.replace("ncols 3\nnrows 2", "ncols 4294967296\nnrows 4294967296")
   expect parse(huge) fails :wrong_count(_, _, 0)
 }

@@ -47,7 +47,8 @@ pub fn over(winds: Winds, cell_size: F64, threshold: Speed) -> Grid<Drift> {
   grid.filled_by(winds.columns, winds.rows, (column, row) => {
     excess = loads.at(column, row) - carriers.at(column, row).capacity
     Drift {
-      speed: winds.at(column, row).length(),
+      // Rounding off the solver's noise keeps it from deciding a tie with the threshold.
+      speed: winds.at(column, row).length().round_to(6),
       change: excess / settling_distance * to_depth_per_day,
     }
   })

@@ -47,3 +47,9 @@ test "snow is only moved, and never from a calm cell" (inner: [(i8, i8); 16], th
   expect cells.all(cell => cell.speed >= limit or cell.change >= 0.0)
   if cells.all(cell => cell.speed < limit) { expect moved == 0.0 }
 }
+
+test "a forecast that's exactly at the threshold reaches it all over level ground" {
+  level = samples.shaped(9, 7, (_, _) => 1000.0)
+  winds = wind.near_ground(level, Forecast { speed: 5.0, from: 250.0, stability: :neutral })
+  expect over(winds, 10.0, 5.0).cells.all(cell => cell.speed >= 5.0)
+}

@@ -1,3 +1,74 @@
 # skiwind
 
-Shows how a forecast wind flows over a ski mountain. SPEC.md describes it.
+Turns one regional wind forecast into the wind over a ski mountain. It finds the smallest change to
+the forecast that flows around the ground without creating or losing air. Then it prints maps of the
+wind and the drifts, a label for each slope, and the strongest crosswind along each lift.
+
+    stet build -o tmp/skiwind
+    tmp/skiwind example/mountain.asc example/places.txt --speed 9 --from 270 --stability stable
+
+The report ends like this:
+
+    Slope          Label      Top wind  Losing  Gaining  Deepest gain
+    S1 West Face   scoured    15.8 m/s     78%       0%             -
+    S2 East Bowl   loading    13.0 m/s      0%      99%   27.4 cm/day
+    S3 South Spur  mixed      18.7 m/s     56%      44%   24.5 cm/day
+    S4 Nursery     unchanged   9.0 m/s      0%       0%             -
+
+    Lift                    Strongest crosswind  From       Where
+    L1 Summit Express                  15.7 m/s  the left   1247 m of 1312 m
+    L2 Valley T-bar                     0.8 m/s  the right  702 m of 702 m
+    L3 Little Peak Gondola             12.1 m/s  the left   1373 m of 1373 m
+
+## What you supply
+- **The heights,** as an Esri ASCII grid in meters, which most mapping programs can export.
+- **The places,** if you want the tables. Each line is `slope NAME: X,Y X,Y X,Y …` for an outline, or
+  `lift NAME: X,Y X,Y …` for a line, in the grid's coordinates. A line that begins with `#` is ignored.
+- **`--speed`** in m/s, at 10 m above open ground, and **`--from`** in degrees clockwise from north.
+- **`--stability`** is `unstable`, `neutral` (the default), `stable` or `very-stable`.
+- **`--threshold`** is the wind at which snow starts to drift. The default, 5 m/s, suits fresh, dry snow.
+- **`--width`** sets the maps' width, and **`--no-maps`** leaves them out.
+
+It exits with 1 if a file is refused, 2 for a wrong option or a file that can't be read, and 3 if the
+report couldn't be written. On four cores, 200 by 200 heights take under a second, and a million take
+about 10 seconds and 1.1 GB.
+
+## Reading the report
+A cell is *losing* or *gaining* if its snow changes by at least 0.5 cm a day.
+
+| Label | Meaning |
+|-|-|
+| unchanged | The wind nowhere on the slope reaches the threshold, or no cell is losing or gaining |
+| scoured | At least four fifths of the cells that change are losing |
+| loading | At least four fifths of the cells that change are gaining |
+| mixed | Anything else |
+
+A calm slope is unchanged even if snow blows onto it from elsewhere, and then **a warning follows the
+table**. A crosswind's side and distance are for a rider who sets off from the lift's first point.
+
+The model conserves air and knows nothing else about it. It has no gusts, trees, lee eddies or
+downslope storms, so it overstates the wind behind a sharp crest. Depths assume an endless supply of
+loose snow, and haven't been checked against measurements: use them to compare slopes.
+
+## What's proved, checked and tested
+**Proved**
+- The flow through every ground face is zero. What enters a cell of air leaves it, exactly, and two
+  neighbors agree on the face between them. These hold because the flows are whole numbers, and each
+  vertical one is worked out from the sides below it. They don't say that the flow is the right one.
+- Each slope in the list gets exactly one label, which follows the table above for that slope's cells.
+  So it's unchanged if the wind in all of them is below the threshold. Finding the cells, and their
+  wind and snow, is only tested.
+- A list of heights is accepted exactly when it has the header's count and each is a number from
+  -1000 to 9000 that isn't the gap marker. Reading the header is only tested.
+- A lift's crosswind is the strongest of the readings along it. That those include the true peak is
+  only tested.
+
+**Checked on every run:** the equations for the smallest change are solved, in every cell, to a
+millionth of the forecast wind. Otherwise there's no report.
+
+**Only tested**
+- That those equations give the smallest change, against a separate model built from the cells' shapes.
+- The wind at 10 m, which is within 1% of the forecast speed of the exact solution for a long ridge.
+  Its horizontal part is read from the proved flows, and its vertical part from the solved equations.
+- That drifting only moves snow, and never takes it from a calm cell.
+- The places file, the maps and the printed tables.

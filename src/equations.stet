@@ -8,10 +8,9 @@
 // The layers slope, so a difference along one mixes the horizontal gradient with the vertical.
 // Every term with `slope` or `tilt` in it corrects for that. solver.tests derives the same flows
 // from the shapes of the cells.
-import arrays
 import vectors { Vec2 }
 import ./grid { Grid }
-import ./mesh { Layering, Layers, Mesh, Side, layers }
+import ./mesh { Layering, Layers, Mesh, Side, layers, per_layer }
 
 // A number for each cell of a mesh.
 pub type Field = Grid<Layers>
@@ -51,7 +50,7 @@ pub fn side_outflow(
   wall = mesh.wall(column, row, side)
   near = potential.at(column, row)
   far = potential.at(column + side.column_step, row + side.row_step)
-  arrays.filled_by(layer => {
+  per_layer(layer => {
     along = wind.dot(side.direction()) + (far[layer] - near[layer]) / wall.gap
     rise = (rise_across(near, layer) + rise_across(far, layer)) / 2.0
     wall.area() * mesh.layering.thickness[layer] * along
@@ -131,7 +130,7 @@ inline fn StackEquations.new(
 pub simd fn inflow(mesh: Mesh, potential: Field, column: Int, row: Int) -> Layers {
   StackEquations { diagonal, coupling, pull } = StackEquations(mesh, potential, column, row)
   own = potential.at(column, row)
-  var drawn: Layers = arrays.filled_by(layer => diagonal[layer] * own[layer] - pull[layer])
+  var drawn = per_layer(layer => diagonal[layer] * own[layer] - pull[layer])
   for layer in 1..layers { drawn[layer] += coupling[layer - 1] * own[layer - 1] }
   for layer in 1..layers { drawn[layer - 1] += coupling[layer - 1] * own[layer] }
   drawn
@@ -165,6 +164,6 @@ pub simd fn solve_stack(
 pub fn shortfall(mesh: Mesh, potential: Field, wanted: Field) -> Field {
   field(mesh, (column, row) => {
     drawn = inflow(mesh, potential, column, row)
-    arrays.filled_by(layer => wanted.at(column, row)[layer] - drawn[layer])
+    per_layer(layer => wanted.at(column, row)[layer] - drawn[layer])
   })
 }

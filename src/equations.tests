@@ -7,7 +7,7 @@ import ./samples { Crags }
 fn random_field(mesh: Mesh, seed: u64) -> Field {
   field(mesh, (column, row) => {
     var rng = random.new(seed +% u64(100 * row + column))
-    arrays.filled_by(_ => rng.float() - 0.5)
+    per_layer(_ => rng.float() - 0.5)
   })
 }
 
@@ -39,7 +39,7 @@ test "the equations are symmetric and positive" (crags: Crags, stability: Stabil
 test "a stack that's solved draws in what was wanted" (crags: Crags, seed: u32) {
   mesh = Mesh(crags.terrain(), :very_stable)
   var potential = random_field(mesh, seed)
-  wanted: Layers = arrays.filled_by(layer => F64(layer))
+  wanted = per_layer(layer => F64(layer))
   potential.cells[2 * potential.columns + 2] = solve_stack(mesh, potential, 2, 2, wanted)
   for layer, drawn in inflow(mesh, potential, 2, 2) { expect (drawn - wanted[layer]).abs() < 1e-8 }
 }

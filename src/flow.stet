@@ -1,6 +1,5 @@
 // The air that passes through each face of the mesh. It's counted in whole units, so that no
 // rounding can create or lose any.
-import arrays
 import ./grid { Grid }
 import ./mesh { Layers, layers }
 
@@ -68,7 +67,11 @@ pub fn Flow.new(east: Grid<Layers>, north: Grid<Layers>) -> Flow {
 }
 
 fn rounded(sides: Grid<Layers>, unit: F64) -> Grid<Faces> {
-  sides.map(faces => arrays.map(faces, flux => in_units(flux, unit)))
+  sides.map(fluxes => {
+    var faces: Faces = [0; layers]
+    for layer, flux in fluxes { faces[layer] = in_units(flux, unit) }
+    faces
+  })
 }
 
 fn in_units(flux: F64, unit: F64) -> Flux {

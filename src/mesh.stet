@@ -5,7 +5,6 @@
 // is the ground itself. The lid and the outermost ring of stacks are open to the air outside.
 //
 // Lengths are measured in the grid's cells, and not in meters.
-import arrays
 import vectors { Vec2, vec2 }
 import ./forecast { Stability }
 import ./grid { Grid }
@@ -15,6 +14,12 @@ pub const layers = 20
 
 // A number for each cell of a stack, from the ground up.
 pub type Layers = [F64; layers]
+
+pub inline fn per_layer(value: fn(Int) -> F64) -> Layers {
+  var values = [0.0; layers]
+  for layer in 0..layers { values[layer] = value(layer) }
+  values
+}
 
 // The least distance from the summit to the lid, in meters.
 const min_headroom = 100.0
@@ -45,14 +50,15 @@ pub data Layering {
 
 // Each gap is `growth` times the one below it.
 fn Layering.new(growth: F64) -> Layering {
-  height: [F64; layers + 1] =
-    arrays.filled_by(at => (growth.powi(at) - 1.0) / (growth.powi(layers) - 1.0))
-  Layering {
-    height,
-    gap: arrays.filled_by(at => height[at + 1] - height[at]),
-    thickness: arrays.filled_by(at => (height[at + 1] - height[max(at - 1, 0)]) / 2.0),
-    tilt: arrays.map(height, share => 1.0 - share),
+  var height = [0.0; layers + 1], tilt = [1.0; layers + 1]
+  for at in 1..=layers {
+    height[at] = (growth.powi(at) - 1.0) / (growth.powi(layers) - 1.0)
+    tilt[at] = 1.0 - height[at]
   }
+
+  gap = per_layer(at => height[at + 1] - height[at])
+  thickness = per_layer(at => (height[at + 1] - height[max(at - 1, 0)]) / 2.0)
+  Layering { height, gap, thickness, tilt }
 }
 
 pub data Mesh {

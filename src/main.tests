@@ -140,3 +140,110 @@ test "the maps come before the tables, on any grid and at any width" with scenar
     ]
   })
 }
+
+// Checks the table of slopes on a ridge of 30 m cells, whose crest is 165 m from its west edge.
+fn expect_slopes(places: Str, speed: Int, expected: Str, corner: Str = "xllcorner 0 yllcorner 0") {
+  heights = "2000 2010 2030 2055 2080 2100 2080 2055 2035 2020 2010 2005 2000 2000\n"
+  write_file("ridge.asc", "ncols 14 nrows 2 {corner} cellsize 30\n{heights.repeat(2)}")
+  write_file("places", places)
+  (winds, drifting) = if speed == 5 { ("3.2 to 8.9", 36) } else { ("6.3 to 17.7", 100) }
+  expect run_command("ridge.asc places --speed {speed} --from 270 --no-maps") == CommandResult {
+    stdout: """
+      Forecast  {speed} m/s from 270°, in neutral air
+      Ground    14 by 2 cells of 30 m, from 2000 to 2100 m high
+      Wind      {winds} m/s, at 10 m above the ground
+      Drifting  on {drifting}% of the ground, where the wind reaches 5 m/s
+
+      {expected}
+
+      """,
+  }
+}
+
+test "a couloir is still loading when its apron is added" with scenarios {
+  places = """
+    slope Couloir: 180,20 390,20 390,28 180,28
+    slope Couloir and apron: 180,20 390,20 390,10 420,10 420,28 180,28
+    """
+  expected = """
+    Slope                 Label    Top wind  Losing  Gaining  Deepest gain
+    S1 Couloir            loading   7.9 m/s      0%      71%    2.7 cm/day
+    S2 Couloir and apron  loading   7.9 m/s      0%      54%    2.7 cm/day
+    """
+  with_tool(() => expect_slopes(places, 5, expected))
+}
+
+test "each cell counts by how much of the slope lies in it" with scenarios {
+  places = """
+    slope Four fifths: 195,0 270,0 270,30 195,30
+    slope Just under: 194,0 270,0 270,30 194,30
+    slope Mostly lee: 204,0 270,0 270,30 204,30
+    slope Sliver: 209.9,0 330,0 330,30 209.9,30
+    """
+  expected = """
+    Slope           Label    Top wind  Losing  Gaining  Deepest gain
+    S1 Four fifths  loading  15.9 m/s     20%      80%   29.9 cm/day
+    S2 Just under   mixed    15.9 m/s     21%      79%   29.9 cm/day
+    S3 Mostly lee   loading  15.9 m/s      9%      91%   29.9 cm/day
+    S4 Sliver       loading  15.9 m/s     <1%     >99%   29.9 cm/day
+    """
+  with_tool(() => expect_slopes(places, 10, expected))
+}
+
+test "the threshold is judged on all of a slope's ground" with scenarios {
+  places = """
+    slope Sheltered: 240,0 300,0 300,30 240,30
+    slope Reaching up: 237,0 300,0 300,30 237,30
+    """
+  expected = """
+    Slope           Label      Top wind  Losing  Gaining  Deepest gain
+    S1 Sheltered    unchanged   4.4 m/s      0%     100%    2.1 cm/day
+    S2 Reaching up  loading     5.7 m/s      0%     100%    2.7 cm/day
+    Warning: no snow drifts on Sheltered, but some blows in and settles there.
+    """
+  with_tool(() => expect_slopes(places, 5, expected))
+}
+
+test "an outline may run either way round, or cross itself" with scenarios {
+  places = """
+    slope Fan: 150,30 270,0 270,60
+    slope Fan backwards: 270,60 270,0 150,30 270,60
+    slope Bow tie: 180,0 330,60 330,0 180,60
+    """
+  expected = """
+    Slope             Label  Top wind  Losing  Gaining  Deepest gain
+    S1 Fan            mixed  17.7 m/s     25%      75%   29.9 cm/day
+    S2 Fan backwards  mixed  17.7 m/s     25%      75%   29.9 cm/day
+    S3 Bow tie        mixed  15.9 m/s     32%      68%   29.9 cm/day
+    """
+  with_tool(() => expect_slopes(places, 10, expected))
+}
+
+test "a cell that's only touched doesn't count, in large map coordinates" with scenarios {
+  places = """
+    slope Lee: 431210.37,4493000.11 431300.37,4493000.11 431300.37,4493060.11 431210.37,4493060.11
+    slope Windward: 431030.37,4493030.11 431120.37,4493030.11 431120.37,4493060.11 431030.37,4493060.11
+    slope Corner: 431210.37,4493030.11 431240.37,4493000.11 431240.37,4493060.11
+    """
+  expected = """
+    Slope        Label    Top wind  Losing  Gaining  Deepest gain
+    S1 Lee       loading  11.4 m/s      0%     100%   29.9 cm/day
+    S2 Windward  scoured  11.4 m/s    100%       0%             -
+    S3 Corner    loading  11.4 m/s      0%     100%   29.9 cm/day
+    """
+  with_tool(() => expect_slopes(places, 10, expected, "xllcorner 431000.37 yllcorner 4493000.11"))
+}
+
+test "an outline with no area has the cells that it runs through, and a speck has its own"
+    with scenarios {
+  places = """
+    slope Fence: 200,10 250,10 290,10
+    slope Speck: 211,1 212,1 212,2
+    """
+  expected = """
+    Slope     Label    Top wind  Losing  Gaining  Deepest gain
+    S1 Fence  mixed    15.9 m/s     25%      75%   29.9 cm/day
+    S2 Speck  loading  11.4 m/s      0%     100%   29.9 cm/day
+    """
+  with_tool(() => expect_slopes(places, 10, expected))
+}

@@ -1,0 +1,172 @@
+// Checks the table of slopes against a slow model of the ground inside an outline.
+import vectors { Vec2, vec2 }
+import ./samples
+import ./terrain { Point }
+
+// Outlines are drawn on 4 by 4 cells, in thirds of a cell, so they often touch edges and corners,
+// run back over themselves, and give shares that tie.
+type Third = Int where 0 <= it <= 12
+type Corner = (Third, Third)
+
+// The grid's place on the map, and a third of its cell, in meters.
+table Site | west: F64 | south: F64 | third: F64 {
+  origin   | 0.0       | 0.0        | 10.0
+  utm      | 431000.37 | 4493000.11 | 10.0
+  fine     | -7.7      | 0.3        | 0.1
+  uneven   | -2600.4   | 1200.9     | 10.307360258
+}
+
+fn on_map(corner: Vec2<F64>, site: Site) -> Point {
+  Point { x: site.west + site.third * corner.x, y: site.south + site.third * corner.y }
+}
+
+fn drawn(corners: [Corner]) -> List<Vec2<F64>> { corners.map(((x, y)) => vec2(F64(x), F64(y))) }
+
+// Returns the words after the slope's name, and on the line of any warning.
+fn printed(corners: [Vec2<F64>], site: Site, drifts: [Drift]) -> List<Text> {
+  ground = Terrain {
+    ..samples.shaped(4, 4, (_, _) => 0.0),
+    corner: on_map(vec2(0.0, 0.0), site),
+    cell_size: 3.0 * site.third,
+  }
+
+  slope = places.Place { name: "Bowl", points: corners.map(corner => on_map(corner, site)) }
+  cells = grid.filled_by(4, 4, (column, row) => drifts[4 * row + column])
+  lines = slope_table(slopes.assess([slope], ground, cells, 5.0))
+  words = lines.cut_text("S1 Bowl").1 else panic("the slope has a row")
+  words.words().map(word => "{word}")
+}
+
+// The model's noise is far below this, and any real area or difference is far above it.
+const noise = 1e-10
+
+fn signed_area(shape: [Vec2<F64>]) -> F64 {
+  List.filled_by(shape.size, at => shape[at].cross(shape[(at + 1) % shape.size])).sum() / 2.0
+}
+
+// Returns the part of a convex shape that's in a triangle.
+fn overlap(shape: [Vec2<F64>], triangle: [Vec2<F64>]) -> List<Vec2<F64>> {
+  turn = signed_area(triangle).sign()
+  if signed_area(triangle) == 0.0 { return [] }
+  var kept = copy shape
+  for side, from in triangle {
+    along = (triangle[(side + 1) % 3] - from).scale(turn)
+    before = replace(edit kept, [])
+    for at, a in before {
+      b = before[(at + 1) % before.size]
+      (depth_a, depth_b) = (along.cross(a - from), along.cross(b - from))
+      if depth_a >= 0.0 { kept.push(a) }
+      if depth_a * depth_b < 0.0 { kept.push(a.mix(b, depth_a / (depth_a - depth_b))) }
+    }
+  }
+
+  kept
+}
+
+// A point is inside an outline if it's in an odd number of the triangles that fan out from the
+// first corner. So the last triangle adds its own area, less twice what it shares with the rest.
+fn area_inside(shape: [Vec2<F64>], corners: [Vec2<F64>]) -> F64 {
+  if corners.size < 3 or shape.is_empty() { return 0.0 }
+  rest = corners[..corners.size - 1]
+  last = overlap(shape, [corners[0], corners[corners.size - 2], corners[corners.size - 1]])
+  area_inside(shape, rest) + signed_area(last) - 2.0 * area_inside(last, rest)
+}
+
+// Returns the outline's area in each of the 16 cells.
+fn areas(corners: [Vec2<F64>]) -> List<F64> {
+  List.filled_by(16, at => {
+    (x, y) = (F64(3 * (at % 4)), F64(3 * (at / 4)))
+    area_inside([vec2(x, y), vec2(x + 3.0, y), vec2(x + 3.0, y + 3.0), vec2(x, y + 3.0)], corners)
+  })
+}
+
+fn modeled_share(part: F64, whole: F64) -> Text {
+  if part < noise { return "0%" }
+  if whole - part < noise { return "100%" }
+  match (100.0 * part / whole + noise).round().to_fixed(0)[..] {
+    "0" => "<1%"
+    "100" => ">99%"
+    percent => "{percent}%"
+  }
+}
+
+fn modeled(cell_areas: [F64], drifts: [Drift]) -> List<Text> {
+  var top = 0.0, deepest = 0.0, lost = 0.0, gained = 0.0
+  for at, area in cell_areas {
+    if area < noise { continue }
+    top = max(top, drifts[at].speed)
+    deepest = max(deepest, drifts[at].change)
+    if drifts[at].change <= -0.5 { lost += area }
+    if drifts[at].change >= 0.5 { gained += area }
+  }
+
+  four_fifths = 0.8 * (lost + gained) - noise
+  label = if top < 5.0 or lost + gained == 0.0 {
+    "unchanged"
+  } else if lost >= four_fifths {
+    "scoured"
+  } else if gained >= four_fifths {
+    "loading"
+  } else {
+    "mixed"
+  }
+
+  shares = "{modeled_share(lost, cell_areas.sum())} {modeled_share(gained, cell_areas.sum())}"
+  gain = if gained > 0.0 { "{deepest.to_fixed(1)} cm/day" } else { "-" }
+  var row = "{label} {top.to_fixed(1)} m/s {shares} {gain}"
+  if label == "unchanged" and gained > 0.0 {
+    row += " Warning: no snow drifts on Bowl, but some blows in and settles there."
+  }
+
+  row.words().map(word => "{word}")
+}
+
+// Snow drifts and settles in one cell, and the rest are calm.
+fn only_in(cell: Int) -> List<Drift> {
+  List.filled_by(16, at => {
+    if at == cell { Drift { speed: 9.0, change: 2.0 } } else { Drift { speed: 1.0, change: 0.0 } }
+  })
+}
+
+type Breeze = Int where 0 <= it <= 6
+type Change = Int where -2 <= it <= 2
+
+test "a slope is judged by all the ground inside its outline, and no other" (
+  first: [Corner; 3],
+  more: [Corner?; 5],
+  site: Site,
+  weather: [(Breeze, Change); 16],
+) {
+  corners = drawn(first[..] + more.filter_map(corner => corner))
+  cell_areas = areas(corners)
+  if cell_areas.sum() < noise { return }
+  varied = weather.map(((speed, change)) => Drift { speed: F64(speed), change: F64(change) })
+  for drifts in List.filled_by(16, cell => only_in(cell)) + [varied] {
+    expect printed(corners, site, drifts) == modeled(cell_areas, drifts)
+  }
+}
+
+type Weight = Int where 0 <= it <= 3
+
+test "a slope's top wind and deepest gain are at least those of any area inside it" (
+  corners: [Corner; 3],
+  weights: [[Weight; 3]; 3],
+  site: Site,
+) {
+  outer = drawn(corners)
+
+  // Each inner corner is a blend of the outer ones, so it's often on their border.
+  inner = weights.map(([a, b, c]) => {
+    if a + b + c == 0 { return outer[0] }
+    (outer[0].scale(F64(a)) + outer[1].scale(F64(b)) + outer[2].scale(F64(c))).scale(
+      1.0 / F64(a + b + c)
+    )
+  })
+
+  if signed_area(inner).abs() < noise { return }
+  for cell in 0..16 {
+    (whole, part) = (printed(outer, site, only_in(cell)), printed(inner, site, only_in(cell)))
+    if part[1] == "9.0" { expect whole[1] == "9.0" }
+    if part[5] == "2.0" { expect whole[5] == "2.0" }
+  }
+}

@@ -27,7 +27,7 @@ pub fn of(slope: Place, ground: Terrain) -> List<Part> {
   corners = slope.points.map(point => ground.in_cells(point) + vec2(0.5, 0.5))
   parts = enclosed(borders.around(corners), blur(ground))
   if parts.size > 0 { return parts }
-  outline.cells_of(slope, ground).map(cell => Part { cell, area: whole })
+  outline.sampled_cells(slope, ground).map(cell => Part { cell, area: whole })
 }
 
 // Returns how far rounding can move a point on this grid, in cells. It grows with the coordinates.

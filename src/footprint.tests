@@ -60,5 +60,5 @@ test "an outline along the cells' edges has exactly the cells whose centers it h
 
   slope = Place { name: "Steps", points }
   expect of(slope, ground)
-    == outline.cells_of(slope, ground).map(cell => Part { cell, area: whole })
+    == outline.sampled_cells(slope, ground).map(cell => Part { cell, area: whole })
 }

@@ -247,3 +247,31 @@ test "an outline with no area has the cells that it runs through, and a speck ha
     """
   with_tool(() => expect_slopes(places, 10, expected))
 }
+
+test "a share that ties is rounded up, and four fifths is enough, wherever the grid is"
+    with scenarios {
+  (corner, x, y) = each(
+    ("xllcorner 0 yllcorner 0", 0.0, 0.0),
+    ("xllcorner 524100.37 yllcorner 4194290.11", 524_100.37, 4_194_290.11),
+    ("xllcenter -536871099.3 yllcenter 536870915.7", -536_871_114.3, 536_870_900.7),
+  )
+
+  // Snow is lost to the west of x = 210, and gained to its east.
+  outlines: List<(Text, List<(F64, F64)>)> = [
+    ("Tie", [(203.3, 1.1), (236.8, 8.3), (236.8, 21.4), (203.3, 14.2)]),
+    ("Under", [(203.299, 1.1), (236.8, 8.3), (236.8, 21.4), (203.299, 14.2)]),
+    ("Eighth", [(206.9, 1.1), (231.7, 8.3), (231.7, 21.4), (206.9, 14.2)]),
+  ]
+  places = outlines.map(((name, corners)) => {
+    points = corners.map(((east, north)) => "{(x + east).to_fixed(3)},{(y + north).to_fixed(3)}")
+    "slope {name}: {points.join(" ")}\n"
+  })
+
+  expected = """
+    Slope      Label    Top wind  Losing  Gaining  Deepest gain
+    S1 Tie     loading  15.9 m/s     20%      80%   29.9 cm/day
+    S2 Under   mixed    15.9 m/s     20%      80%   29.9 cm/day
+    S3 Eighth  loading  15.9 m/s     13%      88%   29.9 cm/day
+    """
+  with_tool(() => expect_slopes(places.join(""), 10, expected, corner))
+}

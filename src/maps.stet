@@ -73,7 +73,7 @@ fn mark_places(edit map: Canvas, places: Places, ground: Terrain) {
   // Lifts often share a station, so their keys go halfway along.
   for at, route in routes { map.label(route[route.size / 2], lift_key(at)) }
   for at, slope in places.slopes {
-    map.label(central(outline.cells_of(slope, ground)), slope_key(at))
+    map.label(central(outline.sampled_cells(slope, ground)), slope_key(at))
   }
 }
 

@@ -1,4 +1,5 @@
-// Finds the cells that a slope's outline covers.
+// Finds the cells under an outline or a line, by looking at single points. That can miss a narrow
+// part of a slope, so any slope that has an area is judged by its footprint instead.
 import vectors { Vec2 }
 import ./places { Place }
 import ./terrain { Terrain }
@@ -7,7 +8,7 @@ pub data Cell { column: Int, row: Int }
 
 // Returns the cells whose centers are inside the outline. A slope that's too small or thin to hold
 // a center gets the cells that its outline runs through, so there's always at least one.
-pub fn cells_of(slope: Place, ground: Terrain) -> List<Cell> {
+pub fn sampled_cells(slope: Place, ground: Terrain) -> List<Cell> {
   corners = slope.points.map(point => ground.in_cells(point))
   inside = centers_inside(corners, ground)
   if inside.is_empty() { cells_along(corners + [corners[0]], ground) } else { inside }

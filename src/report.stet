@@ -7,7 +7,7 @@ import ./grid { Grid }
 import ./lifts { LiftOutlook }
 import ./maps
 import ./places { Places }
-import ./slopes { SlopeOutlook }
+import ./slopes { Patch, SlopeOutlook }
 import ./terrain { Terrain }
 import ./wind
 
@@ -52,27 +52,41 @@ fn summary(ground: Terrain, forecast: Forecast, drifts: Grid<Drift>, threshold: 
     """
 }
 
-// Returns the percentage of cells that pass a test. It's only 0% for none, and only 100% for all.
+// Returns a share of some cells, or of an area. It's only 0% for none, and only 100% for all. Half
+// a percent rounds up, even if the part falls short of it by `doubt`.
+fn percentage(part: i128, whole: i128, doubt: i128 = 0) -> Text {
+  percent = (200 * (part + doubt) + whole) / (2 * whole)
+  if percent == 0 and part > 0 { return "<1%" }
+  if percent == 100 and part < whole { ">99%" } else { "{percent}%" }
+}
+
+// Returns the percentage of cells that pass a test.
 fn share(cells: [Drift], passes: fn(Drift) -> Bool) -> Text {
-  count = cells.count(passes)
-  percent = (200 * count + cells.size) / (2 * cells.size)
-  if percent == 0 and count > 0 { return "<1%" }
-  if percent == 100 and count < cells.size { ">99%" } else { "{percent}%" }
+  percentage(cells.count(passes), cells.size)
+}
+
+// Returns the percentage of a slope's area that passes a test.
+fn area_share(patches: [Patch], passes: fn(Drift) -> Bool) -> Text {
+  percentage(
+    slopes.area_where(patches, passes),
+    slopes.area_where(patches, _ => true),
+    slopes.doubt_where(patches, _ => true),
+  )
 }
 
 fn slope_table(outlooks: [SlopeOutlook]) -> Text {
   var rows: List<List<Text>> = [["Slope", "Label", "Top wind", "Losing", "Gaining", "Deepest gain"]]
   var warnings = ""
   for at, outlook in outlooks {
-    cells = outlook.cells
+    cells = outlook.patches.map(patch => patch.drift)
     windiest = cells.max_by(cell => cell.speed) else panic("a slope has a cell")
     deepest = cells.max_by(cell => cell.change) else panic("a slope has a cell")
     rows.push([
       "{maps.slope_key(at)} {outlook.name}",
       outlook.label.name,
       "{windiest.speed.to_fixed(1)} m/s",
-      share(cells, cell => cell.loses()),
-      share(cells, cell => cell.gains()),
+      area_share(outlook.patches, cell => cell.loses()),
+      area_share(outlook.patches, cell => cell.gains()),
       if deepest.gains() { "{deepest.change.to_fixed(1)} cm/day" } else { "-" },
     ])
 

@@ -1,39 +1,66 @@
 // Labels each slope by what drifting does to it.
 import ./drift { Drift }
+import ./footprint { Area }
 import ./forecast { Speed }
 import ./grid { Grid }
-import ./outline
 import ./places { Place }
 import ./terrain { Terrain }
 
 pub type Label = scoured | loading | mixed | unchanged
 
-// Losses or gains name a slope if they cover at least this many times the other's area.
-const dominance = 4
+// Losses or gains name a slope if they cover at least four fifths of the area that changes.
+fn is_most(part: i128, changing: i128) -> Bool { 5 * part >= 4 * changing }
 
-pub fn label_of(cells: [Drift], threshold: Speed) -> Label {
-  spec is_calm = every cell in cells { not (cell.speed >= threshold) }
-  spec lost = cells.count(cell => cell.change <= -0.5)
-  spec gained = cells.count(cell => cell.change >= 0.5)
+// The part of a slope that lies in one cell.
+pub data Patch { drift: Drift, area: Area }
 
-  // A slope is unchanged when the wind nowhere reaches the threshold.
-  claim if every cell in cells { cell.speed < threshold } { result == :unchanged }
-  claim (result == :unchanged) == (is_calm or lost + gained == 0)
-  claim (result == :scoured) == (not is_calm and lost > 0 and 5 * lost >= 4 * (lost + gained))
-  claim (result == :loading) == (not is_calm and gained > 0 and 5 * gained >= 4 * (lost + gained))
-
-  // A windy slope that collects snow anywhere is never passed off as unchanged.
-  claim if not is_calm and cells.any(cell => cell.gains()) { result != :unchanged }
-
-  if not cells.any(cell => cell.speed >= threshold) { return :unchanged }
-  losing = cells.count(cell => cell.loses())
-  gaining = cells.count(cell => cell.gains())
-  if losing + gaining == 0 { return :unchanged }
-  if losing >= dominance * gaining { return :scoured }
-  if gaining >= dominance * losing { :loading } else { :mixed }
+// Returns the area of the patches that pass a test.
+pub fn area_where(patches: [Patch], passes: fn(Drift) -> Bool) -> i128 {
+  patches.sum(patch => if passes(patch.drift) { i128(patch.area.size) } else { 0 })
 }
 
-pub data SlopeOutlook { name: Text, label: Label, cells: List<Drift> }
+// Returns how far off that area could be.
+pub fn doubt_where(patches: [Patch], passes: fn(Drift) -> Bool) -> i128 {
+  patches.sum(patch => if passes(patch.drift) { i128(patch.area.doubt) } else { 0 })
+}
+
+pub fn label_of(patches: [Patch], threshold: Speed) -> Label {
+  spec is_calm = every patch in patches { not (patch.drift.speed >= threshold) }
+  spec lost = patches.sum(patch => if patch.drift.change <= -0.5 { patch.area.size } else { 0 })
+  spec gained = patches.sum(patch => if patch.drift.change >= 0.5 { patch.area.size } else { 0 })
+  spec margin = patches.sum(patch => {
+    if patch.drift.change <= -0.5 or patch.drift.change >= 0.5 { patch.area.doubt } else { 0 }
+  })
+
+  // A slope is unchanged when the wind nowhere reaches the threshold.
+  claim if every patch in patches { patch.drift.speed < threshold } { result == :unchanged }
+  claim (result == :unchanged) == (is_calm or lost + gained == 0)
+  claim (result == :scoured)
+    == (not is_calm and lost > 0 and 5 * (lost + margin) >= 4 * (lost + gained))
+  claim (result == :loading)
+    == (not is_calm and gained > 0 and 5 * (gained + margin) >= 4 * (lost + gained))
+
+  // The margin only settles ties. It never turns less than 79.99% into four fifths.
+  claim if result == :scoured { 10_000 * lost >= 7_999 * (lost + gained) }
+  claim if result == :loading { 10_000 * gained >= 7_999 * (lost + gained) }
+
+  // A windy slope that collects snow anywhere, however small the spot, is never passed off as
+  // unchanged.
+  claim if not is_calm and patches.any(patch => patch.drift.gains()) { result != :unchanged }
+
+  if not patches.any(patch => patch.drift.speed >= threshold) { return :unchanged }
+  losing = area_where(patches, cell => cell.loses())
+  gaining = area_where(patches, cell => cell.gains())
+  changing = losing + gaining
+  if changing == 0 { return :unchanged }
+  doubt = doubt_where(patches, cell => cell.loses() or cell.gains())
+  prove losing == lost and gaining == gained and doubt == margin
+  prove 0 <= 10_000 * margin <= lost + gained
+  if is_most(losing + doubt, changing) { return :scoured }
+  if is_most(gaining + doubt, changing) { :loading } else { :mixed }
+}
+
+pub data SlopeOutlook { name: Text, label: Label, patches: List<Patch> }
 
 // Returns one outlook for each slope, in order.
 pub fn assess(
@@ -44,17 +71,19 @@ pub fn assess(
 ) -> List<SlopeOutlook> {
   claim result.size == slopes.size
   claim every at, outlook in result {
-    outlook.name == slopes[at].name and outlook.label == label_of(outlook.cells, threshold)
+    outlook.name == slopes[at].name and outlook.label == label_of(outlook.patches, threshold)
   }
 
   slopes.map(slope => {
-    cells: List<Drift> =
-      outline.cells_of(slope, ground).map(cell => drifts.at(cell.column, cell.row))
-    SlopeOutlook { name: slope.name, label: label_of(cells, threshold), cells }
+    patches = footprint.of(slope, ground).map(part => {
+      Patch { drift: drifts.at(part.cell.column, part.cell.row), area: part.area }
+    })
+
+    SlopeOutlook { name: slope.name, label: label_of(patches, threshold), patches }
   })
 }
 
 // Returns true if snow blows in from elsewhere and settles, though the label doesn't say so.
 pub fn SlopeOutlook.collects_in_shelter(self) -> Bool {
-  @label == :unchanged and @cells.any(cell => cell.gains())
+  @label == :unchanged and @patches.any(patch => patch.drift.gains())
 }

@@ -1,4 +1,6 @@
-fn windy(changes: [F64]) -> List<Drift> { changes.map(change => Drift { speed: 9.0, change }) }
+fn windy(changes: [F64]) -> List<Patch> {
+  changes.map(change => Patch { drift: Drift { speed: 9.0, change }, area: footprint.whole })
+}
 
 test "a slope is named for four fifths of its changes" {
   expect label_of(windy([0.0, 0.49, -0.49]), 5.0) == :unchanged

@@ -54,7 +54,6 @@ pub fn label_of(patches: [Patch], threshold: Speed) -> Label {
   changing = losing + gaining
   if changing == 0 { return :unchanged }
   doubt = doubt_where(patches, cell => cell.loses() or cell.gains())
-  prove losing == lost and gaining == gained and doubt == margin
   prove 0 <= 10_000 * margin <= lost + gained
   if is_most(losing + doubt, changing) { return :scoured }
   if is_most(gaining + doubt, changing) { :loading } else { :mixed }

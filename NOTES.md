@@ -1,18 +1,21 @@
 # Notes
 
 ## Open questions
-- **Is "the wind nowhere reaches the drifting threshold" about the slope or the whole mountain?** It's
-  read as the slope, which meets both readings. But a calm slope just behind a windy crest does collect
-  snow. Such a slope keeps the label `unchanged`, and the report warns about it by name.
+- **Should an outline with no area always have every cell that it runs through?** It keeps its old
+  answer, as the owner asked. But if it runs at a slant exactly through cells' centers, rounding can put
+  a few of those "inside", and it's then judged by those alone, which can make it `unchanged`. To mend
+  that, `footprint.of` would call `outline.cells_along` in place of `outline.sampled_cells`.
 
 ## Rules that must always hold
 1. Air never passes through a face marked as ground.
 2. No air is created or lost: what enters a cell of air leaves it.
 3. The wind is the smallest change to the forecast that keeps rules 1 and 2.
 4. Each slope gets exactly one label: scoured, loading, mixed or unchanged.
-5. A slope is unchanged when the wind nowhere on it reaches the drifting threshold.
+5. A slope is unchanged when the wind nowhere on it reaches the drifting threshold, even if snow
+   blows onto it from elsewhere.
 6. No point of a lift has a stronger crosswind than the one that's reported.
 7. A grid with a missing height is refused.
+8. A slope's top wind and deepest gain are at least those of any area inside it.
 
 ## Other rules
 - Before it's changed, the forecast wind is the same at every height. Level ground leaves it as it is.
@@ -28,7 +31,12 @@
 - A grid's rows may wrap over lines. But if it has as many lines as rows, each must have `ncols` heights.
 - Cells are from 0.1 m to 100 km wide, which refuses a grid in degrees. Speeds are from 0 to 200 m/s.
 - Ground that's too jagged to solve, such as kilometer-high spikes on meter-wide cells, is refused.
-- A slope has the cells whose centers are inside its outline. If there are none, it has those that the
-  outline runs through. Slopes may overlap.
+- Coordinates are trusted to about 15 digits, which is 10 nanometers in UTM. An outline that reaches
+  less far than that into a cell only touches it, and a share that's that near to four fifths, or to
+  half a percent, counts as reaching it.
+- An outline that encloses no area has the cells that it runs through, and each counts the same.
+- Slopes may overlap.
+- On a map, a slope's key is amid the cells whose centers it holds, or else those that its outline runs
+  through.
 - A point outside the grid is refused. So are two slopes, or two lifts, whose names match, whatever their case.
 - A character on a map shows the mean of its cells, so a table can show a peak that the map doesn't.

@@ -34,13 +34,18 @@ report couldn't be written. On four cores, 200 by 200 heights take under a secon
 about 10 seconds and 1.1 GB.
 
 ## Reading the report
-A cell is *losing* or *gaining* if its snow changes by at least 0.5 cm a day.
+A slope has every cell of which its outline encloses some area, but not one that it only touches. The
+outline may run either way round. If it crosses itself, ground that it goes around twice is outside.
+
+A cell is *losing* or *gaining* if its snow changes by at least 0.5 cm a day. Top wind, Deepest gain
+and the threshold look at all of a slope's cells. Losing, Gaining and the four fifths below go by area,
+so each cell counts by how much of the slope lies in it.
 
 | Label | Meaning |
 |-|-|
 | unchanged | The wind nowhere on the slope reaches the threshold, or no cell is losing or gaining |
-| scoured | At least four fifths of the cells that change are losing |
-| loading | At least four fifths of the cells that change are gaining |
+| scoured | At least four fifths of the area that changes is losing |
+| loading | At least four fifths of the area that changes is gaining |
 | mixed | Anything else |
 
 A calm slope is unchanged even if snow blows onto it from elsewhere, and then **a warning follows the
@@ -55,9 +60,10 @@ loose snow, and haven't been checked against measurements: use them to compare s
 - The flow through every ground face is zero. What enters a cell of air leaves it, exactly, and two
   neighbors agree on the face between them. These hold because the flows are whole numbers, and each
   vertical one is worked out from the sides below it. They don't say that the flow is the right one.
-- Each slope in the list gets exactly one label, which follows the table above for that slope's cells.
-  So it's unchanged if the wind in all of them is below the threshold. Finding the cells, and their
-  wind and snow, is only tested.
+- Each slope in the list gets exactly one label, which follows the table above for that slope's cells
+  and its area in each. So it's unchanged if the wind in all of them is below the threshold. An
+  allowance for rounded coordinates settles a tie, but never lets less than 79.99% pass for four fifths.
+  Finding the cells, their areas, and their wind and snow, is only tested.
 - A list of heights is accepted exactly when it has the header's count and each is a number from
   -1000 to 9000 that isn't the gap marker. Reading the header is only tested.
 - A lift's crosswind is the strongest of the readings along it. That those include the true peak is
@@ -70,5 +76,7 @@ millionth of the forecast wind. Otherwise there's no report.
 - That those equations give the smallest change, against a separate model built from the cells' shapes.
 - The wind at 10 m, which is within 1% of the forecast speed of the exact solution for a long ridge.
   Its horizontal part is read from the proved flows, and its vertical part from the solved equations.
+- A slope's row in the table, against a separate model of the ground inside its outline, and that its
+  top wind and deepest gain are at least those of an area inside it.
 - That drifting only moves snow, and never takes it from a calm cell.
 - The places file, the maps and the printed tables.

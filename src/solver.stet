@@ -2,6 +2,7 @@
 import math
 import parallel
 import vectors { Vec2 }
+import ./balance
 import ./equations { Field }
 import ./flow { Flow }
 import ./grid
@@ -15,21 +16,37 @@ const tolerance = 1e-6
 // Real mountains take 10 to 20 rounds, and random spikes a few hundred.
 const max_rounds = 2000
 
-pub type Unsettled {}
+pub type SolveError = unsettled | unbalanced
 
-pub Unsettled is Shown {
+pub SolveError is Shown {
   fn text(self) -> Text {
-    "the wind couldn't be solved, since the ground is too jagged for its cell size"
+    match self {
+      :unsettled => "the wind couldn't be solved, since the ground is too jagged for its cell size"
+      :unbalanced => "the wind that was solved doesn't conserve air"
+    }
   }
 }
 
-pub data Solution { potential: Field, flow: Flow }
+// The wind for a forecast of speed 1. The report has nothing else to read a wind from.
+pub type Solution {
+  pub readonly mesh: Mesh,
+  heading: Vec2<F64>,
+  pub readonly potential: Field,
+  pub readonly flow: Flow,
+}
+  // Its vertical wind is the one that keeps air out of the ground, and neither makes nor loses any.
+  claim balance.holds(@mesh, @heading, @potential, @flow)
+
+fn Solution.new(mesh: Mesh, heading: Vec2<F64>, take potential: Field) -> Solution {
+  flows = Flow(sides(mesh, heading, potential, :east), sides(mesh, heading, potential, :north))
+  if not balance.holds(mesh, heading, potential, flows) { fail SolveError.unbalanced }
+  Solution { mesh, heading, potential, flow: flows }
+}
 
 // Returns the flow that conserves air and is nearest to a uniform wind of speed 1.
 pub fn solve(mesh: Mesh, heading: Vec2<F64>) -> Solution {
   potential = find_potential(mesh, equations.forecast_outflow(mesh, heading), max_rounds)
-  (east, north) = (sides(mesh, heading, potential, :east), sides(mesh, heading, potential, :north))
-  Solution { potential, flow: Flow(east, north) }
+  Solution(mesh, heading, potential)
 }
 
 // Returns the air through one side of each stack. Walls within the outermost ring are left at zero.
@@ -49,7 +66,7 @@ fn find_potential(mesh: Mesh, wanted: Field, rounds: Int) -> Field {
   claim if succeeds { is_solution(mesh, result, wanted) }
 
   potential = search(mesh, wanted, rounds)
-  if not is_solution(mesh, potential, wanted) { fail Unsettled {} }
+  if not is_solution(mesh, potential, wanted) { fail SolveError.unsettled }
   potential
 }
 

@@ -85,7 +85,7 @@ test "the flow is the smallest change that conserves air" (
 ) {
   mesh = Mesh(crags.terrain(), stability)
   heading = Forecast { speed: 1.0, from: F64(from) * 1.4, stability }.heading()
-  Solution { potential, flow: solved } = solve(mesh, heading)
+  Solution { potential, flow: solved, .. } = solve(mesh, heading)
   model = model_of(mesh, Vec3.of(heading, 0.0), potential)
   for row in 1..potential.rows - 1 {
     for column in 1..potential.columns - 1 {
@@ -106,11 +106,13 @@ test "the flow is the smallest change that conserves air" (
 
 test "a search that runs out of rounds fails, and doesn't return a rough answer" {
   mesh = Mesh(samples.shaped(4, 4, (x, y) => x * y / 10.0), :neutral)
-  expect find_potential(
-    mesh,
-    equations.forecast_outflow(mesh, vec2(1.0, 0.0)),
-    1,
-  ) fails Unsettled {}
+  expect find_potential(mesh, equations.forecast_outflow(mesh, vec2(1.0, 0.0)), 1) fails :unsettled
+}
+
+test "a wind that doesn't conserve air is never made into a Solution" {
+  mesh = Mesh(samples.shaped(4, 4, (x, _) => x / 100.0), :neutral)
+  untouched = equations.field(mesh, (_, _) => equations.zeros)
+  expect Solution(mesh, vec2(1.0, 0.0), untouched) fails :unbalanced
 }
 
 test "a NaN is never taken for a solution" {

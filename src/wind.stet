@@ -15,14 +15,13 @@ pub const reading_height = 10.0
 pub type Winds = Grid<Vec3<F64>>
 
 pub fn near_ground(terrain: Terrain, forecast: Forecast) -> Winds {
-  air = Mesh(terrain, forecast.stability)
-  solved = solver.solve(air, forecast.heading())
+  solved = solver.solve(Mesh(terrain, forecast.stability), forecast.heading())
   margin = mesh.apron(terrain)
   height = reading_height / terrain.cell_size
 
   // The equations are linear, so the flow for a speed of 1 only has to be scaled.
   grid.filled_by(terrain.heights.columns, terrain.heights.rows, (column, row) => {
-    at_height(air, solved, column + margin, row + margin, height).scale(forecast.speed)
+    at_height(solved, column + margin, row + margin, height).scale(forecast.speed)
   })
 }
 
@@ -38,16 +37,19 @@ pub fn between_cells(winds: Winds, place: Vec2<F64>) -> Vec2<F64> {
   (lower.scale(1.0 - north) + upper.scale(north)).xy()
 }
 
-fn at_height(air: Mesh, solved: Solution, column: Int, row: Int, height: F64) -> Vec3<F64> {
+fn at_height(solved: Solution, column: Int, row: Int, height: F64) -> Vec3<F64> {
+  air = solved.mesh
   share = height / air.depths.at(column, row)
   layer = air.layering.height.partition_point(node => node <= share) - 1
   upper_weight = (share - air.layering.height[layer]) / air.layering.gap[layer]
-  lower = at_node(air, solved, column, row, layer)
-  upper = at_node(air, solved, column, row, layer + 1)
+  lower = at_node(solved, column, row, layer)
+  upper = at_node(solved, column, row, layer + 1)
   lower.scale(1.0 - upper_weight) + upper.scale(upper_weight)
 }
 
-fn at_node(air: Mesh, solved: Solution, column: Int, row: Int, layer: Int) -> Vec3<F64> {
+fn at_node(solved: Solution, column: Int, row: Int, layer: Int) -> Vec3<F64> {
+  air = solved.mesh
+
   // The horizontal wind is the mean of the speeds through opposite faces.
   stack = solved.flow.stack(column, row)
   level = vec2(
@@ -57,7 +59,8 @@ fn at_node(air: Mesh, solved: Solution, column: Int, row: Int, layer: Int) -> Ve
       + F64(stack.north[layer]) / air.wall(column, row, :north).area(),
   ).scale(solved.flow.unit / (2.0 * air.layering.thickness[layer]))
 
-  // The vertical wind could be had from the faces too, as the flow across the layer plus the climb
-  // along it. But beside a cliff those are huge and nearly cancel, and their sum is mostly error.
+  // The vertical wind could be had from this too, as the flow across the layer plus the climb along
+  // it. But beside a cliff those are huge and nearly cancel, and their sum is mostly error. So
+  // balance.stet takes the climb a wall at a time, and checks that the faces agree with this wind.
   Vec3.of(level, equations.vertical_wind(air, solved.potential, column, row, layer))
 }

@@ -9,6 +9,7 @@
 import vectors { Vec3, vec2, vec3 }
 import ./forecast { Forecast, Stability }
 import ./samples { Crags }
+import ./terrain { Terrain }
 
 // A column, a row and a layer.
 type Node = [Int; 3]
@@ -78,13 +79,9 @@ fn model_of(mesh: Mesh, wind: Vec3<F64>, potential: Field) -> Model {
 }
 
 // A Flow conserves air, so a model that matches it on every face does too.
-test "the flow is the smallest change that conserves air" (
-  crags: Crags,
-  stability: Stability,
-  from: u8,
-) {
-  mesh = Mesh(crags.terrain(), stability)
-  heading = Forecast { speed: 1.0, from: F64(from) * 1.4, stability }.heading()
+fn expect_smallest_change(ground: Terrain, stability: Stability, from: F64) {
+  mesh = Mesh(ground, stability)
+  heading = Forecast { speed: 1.0, from, stability }.heading()
   Solution { potential, flow: solved, .. } = solve(mesh, heading)
   model = model_of(mesh, Vec3.of(heading, 0.0), potential)
   for row in 1..potential.rows - 1 {
@@ -102,6 +99,25 @@ test "the flow is the smallest change that conserves air" (
       }
     }
   }
+}
+
+test "the flow is the smallest change that conserves air" (
+  crags: Crags,
+  stability: Stability,
+  from: u8,
+) {
+  expect_smallest_change(crags.terrain(), stability, F64(from) * 1.4)
+}
+
+test "it's the smallest change on a larger grid too, with its wider apron" {
+  (columns, rows, stability, from) =
+    each((41, 26, Stability.unstable, 205.0), (9, 70, Stability.very_stable, 70.0))
+  gullies = samples.shaped(columns, rows, (x, y) => {
+    cliff = if x + y > 35.0 { 80.0 } else { 0.0 }
+    2000.0 + cliff + 0.4 * y + 30.0 * (x / 17.0).sin() * (y / 29.0).cos()
+  })
+
+  expect_smallest_change(gullies, stability, from)
 }
 
 test "a search that runs out of rounds fails, and doesn't return a rough answer" {

@@ -1,5 +1,6 @@
 // These tests run the real main on a simulated machine.
 import server/scenarios { CommandResult, run_command, write_file }
+import ./exact { Hill }
 
 const header = "ncols 3\nnrows 2\nxllcorner 0\nyllcorner 0\ncellsize 100\nNODATA_value -1\n"
 
@@ -85,6 +86,48 @@ test "a calm slope that collects snow is unchanged, with a warning" with scenari
         .lines()
         .filter(line => line.starts_with("Warning"))
       == ["Warning: no snow drifts on Foot, but some blows in and settles there."]
+  })
+}
+
+// Returns the number that comes before the first "m/s" after some words.
+fn speed_after(output: Str, start: Str) -> F64 {
+  rest = output.cut_text(start).1 else panic("the report has {start}")
+  (rest.cut_text(" m/s").0.words().last() else "").to_float() else panic("a speed follows {start}")
+}
+
+test "the printed winds are the exact ones for a round hill" with scenarios {
+  hill = Hill { radius: 150.0, start: 100.0, stability: :stable }
+
+  // The summit is at 0,0, and the centers of the cells are at multiples of 20 m.
+  heights = List.filled_by(45 * 41, at => {
+    hill.height(20.0 * F64(at % 45 - 24), 20.0 * F64(19 - at / 45)).to_fixed(3)
+  })
+
+  // The spur is in four cells, and the lift runs 500 m to the northeast, past the summit.
+  on_spur = [(-120.0, 40.0), (-100.0, 40.0), (-120.0, 60.0), (-100.0, 60.0)].map(
+    ((x, y)) => hill.wind(x, y, 10.0, 335.0).length()
+  )
+  across_lift = List.filled_by(501, meters => {
+    wind = hill.wind(0.8 * F64(meters) - 140.0, 0.6 * F64(meters) - 200.0, 10.0, 335.0)
+    0.6 * wind.x - 0.8 * wind.y
+  })
+
+  with_tool(() => {
+    write_file(
+      "hill.asc",
+      "ncols 45 nrows 41 xllcenter -480 yllcenter -420 cellsize 20\n{heights.join(" ")}",
+    )
+    write_file("places", "slope Spur: -125,35 -95,35 -95,65 -125,65\nlift Chair: -140,-200 260,100")
+    output =
+      run_command("hill.asc places --speed 10 --from 335 --stability stable --no-maps").stdout
+
+    // This allows 1% of the forecast, and half of the last digit that's printed.
+    expect (speed_after(output, "\nWind") - hill.wind(0.0, 0.0, 10.0, 335.0).length()).abs() < 0.15
+    expect (speed_after(output, "S1 Spur") - (on_spur.max() else panic("it has cells"))).abs()
+      < 0.15
+    expect (speed_after(output, "L1 Chair") - (across_lift.max() else panic("it has points"))).abs()
+      < 0.15
+    expect output.contains("the left")
   })
 }
 

@@ -1,4 +1,5 @@
 import vectors { vec3 }
+import ./exact { Hill }
 import ./forecast { Stability }
 import ./samples { Crags }
 
@@ -50,7 +51,7 @@ fn ridge_height(x: F64) -> F64 {
 
 test "the wind over a long ridge matches the exact solution" {
   stability = each(Stability.all)
-  stretch = stability.vertical_cost.sqrt()
+  stretch = exact.stretch(stability)
   ridge = samples.shaped(301, 1, (x, _) => ridge_height(x) / stretch)
   winds = near_ground(ridge, westerly(stability))
   expect winds.at(150, 0).x > 11.5  // The exact speed over the crest is 12 m/s or more.
@@ -59,6 +60,58 @@ test "the wind over a long ridge matches the exact solution" {
     (u, w) = ridge_wind(x, ridge_height(x) + 10.0 * stretch) else panic("it's above the ground")
     expect (winds.at(column, 0) - vec3(u, 0.0, w / stretch).scale(10.0)).length() < 0.1
   }
+}
+
+// The part of the forecast that runs along a ridge meets no slope, and stays as it is.
+test "a wind at a slant to a ridge is only changed across it" {
+  ridge = samples.shaped(1, 301, (_, y) => ridge_height(y))
+  winds = near_ground(ridge, Forecast { speed: 10.0, from: 210.0, stability: :neutral })
+  across = 5.0 * (3.0).sqrt()
+  for row in 100..=200 {
+    y = 10.0 * F64(row - 150)
+    (v, w) = ridge_wind(y, ridge_height(y) + 10.0) else panic("it's above the ground")
+    expect (winds.at(0, row) - vec3(5.0, across * v, across * w)).length() < 0.1
+  }
+}
+
+// Checks that the wind in every cell is within 1% of the forecast speed of the exact one. The
+// grid isn't square, and the summit isn't in its middle, so that a mirrored wind would show.
+fn expect_exact(peak: Hill, from: F64, cell_size: F64) {
+  (columns, rows) = (121, 111)  // On fewer, the grid would cut off the foot of the hill.
+  places = grid.filled_by(
+    columns,
+    rows,
+    (column, row) => vec2(F64(column - 63), F64(row - 53)).scale(cell_size),
+  )
+  ground = Terrain {
+    corner: terrain.Point { x: 0.0, y: 0.0 },
+    cell_size,
+    heights: places.map<terrain.Height>(place => peak.height(place.x, place.y)),
+  }
+
+  winds = near_ground(ground, Forecast { speed: 10.0, from, stability: peak.stability })
+  for at, place in places.cells {
+    expect (winds.cells[at] - peak.wind(place.x, place.y, 10.0, from)).length() < 0.1
+  }
+}
+
+// The hill changes the wind by up to 4.9 m/s in unstable air, and 1.8 m/s in very stable air.
+test "the wind over a round hill matches the exact solution, at a slant to the grid" {
+  (stability, from) = each(
+    (Stability.unstable, 235.0),
+    (Stability.neutral, 20.0),
+    (Stability.stable, 135.0),
+    (Stability.very_stable, 300.0),
+  )
+  expect_exact(Hill { radius: 150.0, start: 100.0, stability }, from, 14.0)
+}
+
+test "so does the wind over a hill whose sides reach 35 degrees" {
+  expect_exact(Hill { radius: 150.0, start: 60.0, stability: :neutral }, 160.0, 10.0)
+}
+
+test "and over a mountain, whose cells are much wider than the wind's height" {
+  expect_exact(Hill { radius: 1500.0, start: 1500.0, stability: :neutral }, 65.0, 150.0)
 }
 
 test "stable air goes around a hill more than unstable air does" {

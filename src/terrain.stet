@@ -42,8 +42,37 @@ const header_keys: List<Text> = [
 
 type Header { values: Map<Text, Text> }
 
+// The header is the first `size` words: a key and then its value, for as long as there are keys.
+spec fn is_header(words: [Str], size: Int) -> Bool {
+  0 <= size <= words.size
+    and size % 2 == 0
+    and every at in 0..size {
+      if at % 2 == 0 { header_keys.has(words[at].lower_ascii()) }
+    }
+    and (size + 1 >= words.size or not header_keys.has(words[size].lower_ascii()))
+}
+
+spec fn is_key(words: [Str], at: Int, key: Str) -> Bool {
+  0 <= at < words.size - 1 and at % 2 == 0 and words[at].lower_ascii() == key
+}
+
 // Splits a file's words into the header and the heights.
 fn split_header(words: [Str]) -> (Header, Size) {
+  claim if succeeds { is_header(words, result.1) }
+  claim if succeeds {
+    every at in 0..result.1 {
+      if at % 2 == 0 {
+        result.0.values.get(words[at].lower_ascii()) == words[at + 1]
+      }
+    }
+  }
+
+  claim if succeeds {
+    every key, _ in result.0.values {
+      any at in 0..result.1 { is_key(words, at, key) }
+    }
+  }
+
   var values = Map<Text, Text>(), at = 0
   while at + 1 < words.size and header_keys.has(words[at].lower_ascii()) {
     key = words[at].lower_ascii()
@@ -133,6 +162,39 @@ fn check_rows(text: Str, columns: Size, rows: Size) {
 }
 
 pub fn parse(file: Str) -> Terrain {
+  spec all = file.trim_prefix("\u{feff}").words().list()
+
+  // A file that's accepted is a header, and then just as many heights as that says.
+  claim if succeeds {
+    size = all.size - result.heights.cells.size
+    is_header(all, size)
+      and any at in 0..size {
+        is_key(all, at, "ncols") and all[at + 1].to_int() == result.heights.columns
+      }
+      and any at in 0..size {
+        is_key(all, at, "nrows") and all[at + 1].to_int() == result.heights.rows
+      }
+  }
+
+  // Each cell's height is the number that the file has in its place, so none is made up.
+  claim if succeeds {
+    Grid { columns, rows, .. } = result.heights
+    every row in 0..rows {
+      every column in 0..columns {
+        all[all.size - (row + 1) * columns + column].to_float() == result.heights.at(column, row)
+      }
+    }
+  }
+
+  // No height is the header's gap marker, wherever the header has that, and in whatever case.
+  claim if succeeds {
+    every at in 0..all.size - result.heights.cells.size {
+      if is_key(all, at, "nodata_value") {
+        every height in result.heights.cells { all[at + 1].to_float() != height }
+      }
+    }
+  }
+
   text = file.trim_prefix("\u{feff}")
   words = text.words().list()
   (header, header_size) = split_header(words)

@@ -25,6 +25,16 @@ test "a gap is refused wherever it is, and however it's marked" {
     == "the height in row {at / 3 + 1}, column {at % 3 + 1} is missing: found {words[at]}"
 }
 
+test "the gap marker may be anywhere in the header, and only its own number is a gap" {
+  var lines = header.lines().map(line => "{line}")
+  lines.insert(each(0..=5), each("NODATA_value -99", "nodata_VALUE -9.9e1"))
+  marked = lines.join("\n")
+  expect refusal("{marked}\n1 2 3\n4 -99.00 6")
+    == "the height in row 2, column 2 is missing: found -99.00"
+  expect parse("{marked}\n0 99 -98.9\n-100 -1000 9000").heights.cells
+    == [-100.0, -1000.0, 9000.0, 0.0, 99.0, -98.9]
+}
+
 test "too few or too many heights are refused" {
   expect refusal(header) == "expected 2 rows of 3 heights, but found 0 in all"
   expect refusal("{header}1 2 3 4 5") == "expected 2 rows of 3 heights, but found 5 in all"

@@ -42,6 +42,14 @@ fn Carrier.new(wind: Vec3<F64>, threshold: Speed) -> Carrier {
 }
 
 pub fn over(winds: Winds, cell_size: F64, threshold: Speed) -> Grid<Drift> {
+  // Each cell has the speed of its own wind.
+  claim result.columns == winds.columns and result.rows == winds.rows
+  claim every row in 0..winds.rows {
+    every column in 0..winds.columns {
+      identical(result.at(column, row).speed, winds.at(column, row).length().round_to(6))
+    }
+  }
+
   carriers = winds.map(each => Carrier(each, threshold))
   loads = steady_loads(carriers, cell_size / settling_distance)
   grid.filled_by(winds.columns, winds.rows, (column, row) => {

@@ -23,6 +23,8 @@ pub data Part { cell: Cell, area: Area }
 // Returns the slope's area in each cell of which it encloses some, a row at a time. An outline that
 // encloses nothing has the whole of each cell that it runs through, so there's always a part.
 pub fn of(slope: Place, ground: Terrain) -> List<Part> {
+  claim result.size > 0
+
   // Here a cell's edges are at whole numbers.
   corners = slope.points.map(point => ground.in_cells(point) + vec2(0.5, 0.5))
   parts = enclosed(borders.around(corners), blur(ground))

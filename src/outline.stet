@@ -9,6 +9,8 @@ pub data Cell { column: Int, row: Int }
 // Returns the cells whose centers are inside the outline. A slope that's too small or thin to hold
 // a center gets the cells that its outline runs through, so there's always at least one.
 pub fn sampled_cells(slope: Place, ground: Terrain) -> List<Cell> {
+  claim result.size > 0
+
   corners = slope.points.map(point => ground.in_cells(point))
   inside = centers_inside(corners, ground)
   if inside.is_empty() { cells_along(corners + [corners[0]], ground) } else { inside }
@@ -44,11 +46,17 @@ fn row_crossings(corners: [Vec2<F64>], y: F64) -> List<F64> {
 
 // Returns the cells under a line, which is given in cells, and is looked at four times in each.
 pub fn cells_along(line: [Vec2<F64>], ground: Terrain) -> List<Cell> {
+  claim if line.size >= 2 { result.size > 0 }
+
   var cells = Set<Cell>()
   for at in 1..line.size {
+    invariant at == 1 or cells.size > 0
+
     run = line[at] - line[at - 1]
     steps = (4.0 * run.length() + 1.0).to_int() else panic("the line is on the grid")
     for step in 0..=steps {
+      invariant step == 0 or cells.size > 0
+
       place = line[at - 1] + run.scale(F64(step) / F64(steps))
 
       // The grid's own edge belongs to the cells beside it.

@@ -78,16 +78,14 @@ fn slope_table(outlooks: [SlopeOutlook]) -> Text {
   var rows: List<List<Text>> = [["Slope", "Label", "Top wind", "Losing", "Gaining", "Deepest gain"]]
   var warnings = ""
   for at, outlook in outlooks {
-    cells = outlook.patches.map(patch => patch.drift)
-    windiest = cells.max_by(cell => cell.speed) else panic("a slope has a cell")
-    deepest = cells.max_by(cell => cell.change) else panic("a slope has a cell")
+    deepest = outlook.deepest_gain()
     rows.push([
       "{maps.slope_key(at)} {outlook.name}",
       outlook.label.name,
-      "{windiest.speed.to_fixed(1)} m/s",
+      "{outlook.top_wind().to_fixed(1)} m/s",
       area_share(outlook.patches, cell => cell.loses()),
       area_share(outlook.patches, cell => cell.gains()),
-      if deepest.gains() { "{deepest.change.to_fixed(1)} cm/day" } else { "-" },
+      if deepest >= drift.noticeable { "{deepest.to_fixed(1)} cm/day" } else { "-" },
     ])
 
     if outlook.collects_in_shelter() {

@@ -59,7 +59,35 @@ pub fn label_of(patches: [Patch], threshold: Speed) -> Label {
   if is_most(gaining + doubt, changing) { :loading } else { :mixed }
 }
 
-pub data SlopeOutlook { name: Text, label: Label, patches: List<Patch> }
+pub data SlopeOutlook { name: Text, label: Label, patches: List<Patch> } where patches.size > 0
+
+pub fn SlopeOutlook.top_wind(self) -> F64 {
+  claim any patch in @patches { identical(patch.drift.speed, result) }
+  claim every patch in @patches { not (patch.drift.speed > result) }
+
+  @patches.map(patch => patch.drift.speed).max() else panic("a slope has a cell")
+}
+
+// Returns the greatest change, which isn't a gain if none of the slope is gaining.
+pub fn SlopeOutlook.deepest_gain(self) -> F64 {
+  claim any patch in @patches { identical(patch.drift.change, result) }
+  claim every patch in @patches { not (patch.drift.change > result) }
+
+  @patches.map(patch => patch.drift.change).max() else panic("a slope has a cell")
+}
+
+// Returns what drifting does in each cell of a slope's footprint.
+fn patches_of(slope: Place, ground: Terrain, drifts: Grid<Drift>) -> List<Patch> {
+  claim result.size > 0 and result.size == footprint.of(slope, ground).size
+  claim every at, part in footprint.of(slope, ground) {
+    result[at].area == part.area
+      and identical(result[at].drift, drifts.at(part.cell.column, part.cell.row))
+  }
+
+  footprint.of(slope, ground).map(part => {
+    Patch { drift: drifts.at(part.cell.column, part.cell.row), area: part.area }
+  })
+}
 
 // Returns one outlook for each slope, in order.
 pub fn assess(
@@ -73,11 +101,12 @@ pub fn assess(
     outlook.name == slopes[at].name and outlook.label == label_of(outlook.patches, threshold)
   }
 
-  slopes.map(slope => {
-    patches = footprint.of(slope, ground).map(part => {
-      Patch { drift: drifts.at(part.cell.column, part.cell.row), area: part.area }
-    })
+  claim every at, outlook in result {
+    identical(outlook.patches, patches_of(slopes[at], ground, drifts))
+  }
 
+  slopes.map(slope => {
+    patches = patches_of(slope, ground, drifts)
     SlopeOutlook { name: slope.name, label: label_of(patches, threshold), patches }
   })
 }
@@ -85,4 +114,28 @@ pub fn assess(
 // Returns true if snow blows in from elsewhere and settles, though the label doesn't say so.
 pub fn SlopeOutlook.collects_in_shelter(self) -> Bool {
   @label == :unchanged and @patches.any(patch => patch.drift.gains())
+}
+
+// A slope's top wind and deepest gain are at least those of any area whose cells it has.
+pub proof fn covers_its_parts(
+  slopes: [Place],
+  ground: Terrain,
+  drifts: Grid<Drift>,
+  threshold: Speed,
+  outer: Size,
+  inner: Size,
+) {
+  require outer < slopes.size, inner < slopes.size
+
+  claim if assess(slopes, ground, drifts, threshold) returns outlooks {
+    if footprint.of(slopes[outer], ground) returns whole
+        and footprint.of(slopes[inner], ground) returns within {
+      if every part in within {
+        any other in whole { other.cell == part.cell }
+      } {
+        not (outlooks[inner].top_wind() > outlooks[outer].top_wind())
+          and not (outlooks[inner].deepest_gain() > outlooks[outer].deepest_gain())
+      }
+    }
+  }
 }

@@ -41,14 +41,24 @@ fn Carrier.new(wind: Vec3<F64>, threshold: Speed) -> Carrier {
   Carrier { heading: wind.xy().normalize_or_zero(), capacity }
 }
 
-pub fn over(winds: Winds, cell_size: F64, threshold: Speed) -> Grid<Drift> {
-  // Each cell has the speed of its own wind.
-  claim result.columns == winds.columns and result.rows == winds.rows
-  claim every row in 0..winds.rows {
+// The speed of the wind over a cell, to a millionth of a meter a second.
+pub spec fn speed_at(winds: Winds, column: Int, row: Int) -> F64 {
+  opaque
+
+  if winds.has(column, row) { winds.at(column, row).length().round_to(6) } else { F64.nan() }
+}
+
+// Each cell has the speed of its own wind.
+pub spec fn has_speeds_of(drifts: Grid<Drift>, winds: Winds) -> Bool {
+  drifts.columns == winds.columns and drifts.rows == winds.rows and every row in 0..winds.rows {
     every column in 0..winds.columns {
-      identical(result.at(column, row).speed, winds.at(column, row).length().round_to(6))
+      identical(drifts.at(column, row).speed, speed_at(winds, column, row))
     }
   }
+}
+
+pub fn over(winds: Winds, cell_size: F64, threshold: Speed) -> Grid<Drift> {
+  claim has_speeds_of(result, winds)
 
   carriers = winds.map(each => Carrier(each, threshold))
   loads = steady_loads(carriers, cell_size / settling_distance)

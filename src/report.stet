@@ -2,6 +2,7 @@
 import unicode
 import ./canvas { Width }
 import ./drift { Drift }
+import ./findings
 import ./forecast { Forecast, Speed }
 import ./grid { Grid }
 import ./lifts { LiftOutlook }
@@ -18,8 +19,8 @@ pub fn write(
   threshold: Speed,
   map_width: Width?,
 ) -> Text {
-  winds = wind.near_ground(ground, forecast)
-  drifts = drift.over(winds, ground.cell_size, threshold)
+  found = findings.of(ground, places, forecast, threshold)
+  (winds, drifts) = (found.winds, found.drifts)
   var sections: List<Text> = [summary(ground, forecast, drifts, threshold)]
   if map_width is some(width) {
     sections.push(maps.heights(ground, places, width))
@@ -28,14 +29,8 @@ pub fn write(
     sections.push(maps.drifting(drifts, ground, places, width))
   }
 
-  if places.slopes.size > 0 {
-    sections.push(slope_table(slopes.assess(places.slopes, ground, drifts, threshold)))
-  }
-
-  if places.lifts.size > 0 {
-    sections.push(lift_table(places.lifts.map(lift => lifts.assess(lift, ground, winds))))
-  }
-
+  if found.slopes.size > 0 { sections.push(slope_table(found.slopes)) }
+  if found.lifts.size > 0 { sections.push(lift_table(found.lifts)) }
   sections.join("\n")
 }
 

@@ -1,6 +1,6 @@
 // Labels each slope by what drifting does to it.
 import ./drift { Drift }
-import ./footprint { Area }
+import ./footprint { Area, Part }
 import ./forecast { Speed }
 import ./grid { Grid }
 import ./places { Place }
@@ -76,17 +76,19 @@ pub fn SlopeOutlook.deepest_gain(self) -> F64 {
   @patches.map(patch => patch.drift.change).max() else panic("a slope has a cell")
 }
 
-// Returns what drifting does in each cell of a slope's footprint.
-fn patches_of(slope: Place, ground: Terrain, drifts: Grid<Drift>) -> List<Patch> {
-  claim result.size > 0 and result.size == footprint.of(slope, ground).size
-  claim every at, part in footprint.of(slope, ground) {
-    result[at].area == part.area
-      and identical(result[at].drift, drifts.at(part.cell.column, part.cell.row))
+// There's a patch for each part of a footprint, with that part's area and its own cell's drift.
+pub spec fn are_read_from(patches: [Patch], parts: [Part], drifts: Grid<Drift>) -> Bool {
+  patches.size == parts.size and every at, part in parts {
+    drifts.has(part.cell.column, part.cell.row)
+      and identical(patches[at].drift, drifts.at(part.cell.column, part.cell.row))
+      and patches[at].area == part.area
   }
+}
 
-  footprint.of(slope, ground).map(part => {
-    Patch { drift: drifts.at(part.cell.column, part.cell.row), area: part.area }
-  })
+fn patches_of(parts: [Part], drifts: Grid<Drift>) -> List<Patch> {
+  claim are_read_from(result, parts, drifts)
+
+  parts.map(part => Patch { drift: drifts.at(part.cell.column, part.cell.row), area: part.area })
 }
 
 // Returns one outlook for each slope, in order.
@@ -102,11 +104,11 @@ pub fn assess(
   }
 
   claim every at, outlook in result {
-    identical(outlook.patches, patches_of(slopes[at], ground, drifts))
+    are_read_from(outlook.patches, footprint.of(slopes[at], ground), drifts)
   }
 
   slopes.map(slope => {
-    patches = patches_of(slope, ground, drifts)
+    patches = patches_of(footprint.of(slope, ground), drifts)
     SlopeOutlook { name: slope.name, label: label_of(patches, threshold), patches }
   })
 }

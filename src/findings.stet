@@ -76,6 +76,12 @@ pub fn of(ground: Terrain, places: Places, forecast: Forecast, threshold: Speed)
     }
   }
 
+  claim if succeeds {
+    result.lifts.size == places.lifts.size and every at, lift in places.lifts {
+      identical(result.lifts[at], lifts.assess(lift, ground, result.winds))
+    }
+  }
+
   winds = wind.near_ground(ground, forecast)
   drifts = drift.over(winds, ground.cell_size, threshold)
   outlooks = slopes.assess(places.slopes, ground, drifts, threshold)

@@ -1,3 +1,4 @@
+import random
 import vectors { vec3 }
 import ./grid
 import ./samples
@@ -67,4 +68,56 @@ test "the crosswind is real, and no point has a stronger one" (
 
   (u, v) = plain_wind(cells, x + dx * found.distance / length, y + dy * found.distance / length)
   expect ((u * dy - v * dx).abs() / length - found.speed).abs() < 1e-9
+}
+
+// The proof takes a span's place and direction as given, and says nothing of the side or distance.
+test "a long lift with bends has its crosswind where it says, and from that side" (seed: u64) {
+  var rng = random.new(seed)
+
+  // The grid has 30 by 17 cells of 25 m, and the lift is anywhere on it.
+  cells =
+    List.filled_by(30 * 17, _ => vec3(40.0 * rng.float() - 20.0, 40.0 * rng.float() - 20.0, 9.0))
+  winds = grid.Grid { columns: 30, rows: 17, cells }
+  corner = Point { x: 431_000.37, y: 4_493_000.11 }
+  site = Terrain { ..samples.shaped(30, 17, (_, _) => 0.0), corner, cell_size: 25.0 }
+  towers = List.filled_by(2 + rng.below(4), _ => vec2(750.0 * rng.float(), 425.0 * rng.float()))
+  found = assess(lift(towers.map(tower => (corner.x + tower.x, corner.y + tower.y))), site, winds)
+
+  var ridden = 0.0, is_found = false
+  for at in 1..towers.size {
+    run = towers[at] - towers[at - 1]
+    for step in 0..=100 {
+      push = toward_right(winds, towers[at - 1], run, F64(step) / 100.0)
+      expect push.abs() <= found.strongest.speed + 1e-6
+    }
+
+    // At a bend, the distance is on both spans.
+    share = (found.strongest.distance - ridden) / run.length()
+    if -1e-9 <= share <= 1.0 + 1e-9 {
+      signed = if found.strongest.from == :left {
+        found.strongest.speed
+      } else {
+        -found.strongest.speed
+      }
+
+      if (toward_right(winds, towers[at - 1], run, share) - signed).abs() < 1e-6 { is_found = true }
+    }
+
+    ridden += run.length()
+  }
+
+  expect is_found and (found.length - ridden).abs() < 1e-6
+}
+
+// Returns the wind toward a rider's right, some way along a run, on that grid.
+fn toward_right(winds: Winds, start: Vec2<F64>, run: Vec2<F64>, share: F64) -> F64 {
+  x = ((start.x + share * run.x) / 25.0 - 0.5).clamp(0.0, 29.0)
+  y = ((start.y + share * run.y) / 25.0 - 0.5).clamp(0.0, 16.0)
+  var push = 0.0
+  for at, each in winds.cells {
+    weight = max(1.0 - (x - F64(at % 30)).abs(), 0.0) * max(1.0 - (y - F64(at / 30)).abs(), 0.0)
+    push += weight * (each.x * run.y - each.y * run.x) / run.length()
+  }
+
+  push
 }

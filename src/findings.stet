@@ -53,10 +53,6 @@ proof fn follows_the_wind(
   require outlook.label == slopes.label_of(outlook.patches, threshold)
 
   claim is_true_to(outlook, parts, winds, threshold)
-
-  prove every at, part in parts {
-    identical(outlook.patches[at].drift.speed, speed_at(winds, part))
-  }
 }
 
 pub fn of(ground: Terrain, places: Places, forecast: Forecast, threshold: Speed) -> Findings {

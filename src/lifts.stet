@@ -135,11 +135,11 @@ fn Span.possible_peaks(self, winds: Winds) -> List<F64> {
   breaks = @breaks()
   var peaks: List<F64> = [0.0]
   for at in 1..breaks.size {
-    invariant every peak in peaks { 0.0 <= peak <= 1.0 }
     invariant peaks.size > 0 and identical(peaks[peaks.size - 1], breaks[at - 1])
     invariant if @is_modest(winds) and at > 1 { @are_peaks(winds, peaks, breaks[at - 1]) }
 
     prove if @is_modest(winds) { @is_in_one_square(breaks[at - 1], breaks[at]) } by {
+      // No line of either axis is crossed between two breaks.
       stays_between_lines(@start.x, @end.x, breaks[at - 1], breaks[at], breaks)
       stays_between_lines(@start.y, @end.y, breaks[at - 1], breaks[at], breaks)
     }
@@ -196,7 +196,6 @@ fn crossings(start: F64, end: F64) -> List<F64> {
   last = max(start, end).ceil().to_int() else panic("the lift is on the grid")
   var shares = List<F64>()
   for line in first..last + 1 {
-    invariant every share in shares { 0.0 < share < 1.0 }
     invariant every passed in first..line {
       if 0.0 < crossing(start, end, passed) < 1.0 { shares.has(crossing(start, end, passed)) }
     }

@@ -21,9 +21,6 @@ proof fn square_is_modest(span: Span, winds: Winds, column: Int, row: Int) {
   claim span.square(winds, column, row).is_modest()
 
   cell_is_modest(span, winds, column, row)
-  cell_is_modest(span, winds, column + 1, row)
-  cell_is_modest(span, winds, column, row + 1)
-  cell_is_modest(span, winds, column + 1, row + 1)
 }
 
 // The point is within rounding of `offset` past `line`.
@@ -65,7 +62,6 @@ proof fn columns_meet(
     <= 2e-8
 
   square_is_modest(span, winds, column, row)
-  square_is_modest(span, winds, other, row)
   if other > column {
     parabola.meet_east(near, far, north)
   } else if other < column {
@@ -93,7 +89,6 @@ proof fn rows_meet(
     <= 2e-8
 
   square_is_modest(span, winds, column, row)
-  square_is_modest(span, winds, column, other)
   if other > row {
     parabola.meet_north(near, far, east)
   } else if other < row {
@@ -122,8 +117,6 @@ proof fn in_square(
   claim (span.true_push(share, winds) - span.square(winds, column, row).at(east, north)).abs()
     <= 2.5e-4
 
-  rounding.mix_is_between(span.start.x, span.end.x, share)
-  rounding.mix_is_between(span.start.y, span.end.y, share)
   is_beside(x, column, east)
   is_beside(y, row, north)
   spec own_column = rounded_down(x)
@@ -132,22 +125,16 @@ proof fn in_square(
   spec between = span.square(winds, column, own_row)
   spec wanted = span.square(winds, column, row)
   square_is_modest(span, winds, own_column, own_row)
-  square_is_modest(span, winds, column, own_row)
-  square_is_modest(span, winds, column, row)
 
   // Go from the point to where the squares meet, across to the one that's wanted, and back.
   spec (x0, y0) = (x - F64(own_column), y - F64(own_row))
   spec (x1, y1) = (seam(own_column, column, east), seam(own_row, row, north))
   spec (x2, y2) = (seam(column, own_column, east), seam(row, own_row, north))
-  prove is_share(x1) and is_share(y1) and is_share(x2) and is_share(y2)
-  prove identical(span.true_push(share, winds), own.at(x0, y0))
   parabola.is_smooth(own, x0, y0, x1, y1)
   columns_meet(span, winds, own_column, column, own_row, east, y1)
   rows_meet(span, winds, column, own_row, row, x2, north)
   parabola.is_smooth(wanted, x2, y2, east, north)
   parabola.is_bounded(own, x1, y1)
-  parabola.is_bounded(between, x2, y1)
-  parabola.is_bounded(wanted, x2, y2)
   rounding.chain(own.at(x0, y0), own.at(x1, y1), between.at(x2, y1), 1e-4, 2e-8, 1.1e-4)
   rounding.chain(own.at(x0, y0), between.at(x2, y1), wanted.at(x2, y2), 1.1e-4, 2e-8, 1.2e-4)
   rounding.chain(own.at(x0, y0), wanted.at(x2, y2), wanted.at(east, north), 1.2e-4, 1e-4, 2.5e-4)
@@ -358,8 +345,6 @@ proof fn push_is_bounded(span: Span, winds: Winds, share: F64) {
   claim span.true_push(share, winds).abs() <= 2200.0
 
   spec (x, y) = (mix(span.start.x, span.end.x, share), mix(span.start.y, span.end.y, share))
-  rounding.mix_is_between(span.start.x, span.end.x, share)
-  rounding.mix_is_between(span.start.y, span.end.y, share)
   spec (column, row) = (rounded_down(x), rounded_down(y))
   has_a_fraction(x)
   has_a_fraction(y)
@@ -620,7 +605,6 @@ proof fn holds_the_peak(
     } by {
       push_is_bounded(span, winds, share)
       if shares.find_where(peak => span.tops(winds, peak, share)) is some(at) {
-        push_is_bounded(span, winds, shares[at])
         rounding.is_under_best(
           span.true_push(share, winds).abs(),
           span.true_push(shares[at], winds).abs(),

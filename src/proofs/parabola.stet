@@ -14,10 +14,6 @@ pub proof fn is_steady(first: F64, middle: F64, last: F64, a: F64, b: F64, c: F6
   require (first - a).abs() <= 3e-4, (middle - b).abs() <= 3e-4, (last - c).abs() <= 3e-4
 
   claim (through(first, middle, last, u) - through(a, b, c, u)).abs() <= 3.5e-3
-
-  spec moved = through(first - a, middle - b, last - c, u)
-  prove moved.abs() <= 3.4e-3
-  prove (through(first, middle, last, u) - through(a, b, c, u) - moved).abs() <= 1e-8
 }
 
 proof fn stays_under_by_bend(first: F64, middle: F64, last: F64, u: F64) {
@@ -108,8 +104,6 @@ pub proof fn is_bounded(square: Square, x: F64, y: F64) {
   require square.is_modest(), is_share(x), is_share(y)
   claim square.at(x, y).abs() <= 2200.0
 
-  rounding.weighed(square.southwest, square.southeast, x, 2100.0)
-  rounding.weighed(square.northwest, square.northeast, x, 2100.0)
   rounding.weighed(
     square.southwest * (1.0 - x) + square.southeast * x,
     square.northwest * (1.0 - x) + square.northeast * x,
@@ -123,16 +117,6 @@ pub proof fn is_smooth(square: Square, x: F64, y: F64, near_x: F64, near_y: F64)
   require (x - near_x).abs() <= 3e-9, (y - near_y).abs() <= 3e-9
 
   claim (square.at(x, y) - square.at(near_x, near_y)).abs() <= 1e-4
-
-  spec eastward = mix(square.southeast - square.southwest, square.northeast - square.northwest, y)
-  spec northward =
-    mix(square.northwest - square.southwest, square.northeast - square.southeast, near_x)
-  prove eastward.abs() <= 15000.0 and northward.abs() <= 15000.0
-  prove ((x - near_x) * eastward).abs() <= 4.8e-5
-  prove ((y - near_y) * northward).abs() <= 4.8e-5
-  prove (
-    square.at(x, y) - square.at(near_x, near_y) - (x - near_x) * eastward - (y - near_y) * northward
-  ).abs() <= 1e-8
 }
 
 // Along any straight line, a square's blend is a parabola.

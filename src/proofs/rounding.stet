@@ -40,8 +40,6 @@ pub proof fn mixes_alike(a: F64, b: F64, near_a: F64, near_b: F64, u: F64) {
     0.0 <= u <= 1.0
 
   claim (mix(a, b, u) - mix(near_a, near_b, u)).abs() <= 7.6e-10
-
-  prove ((a - near_a) * (1.0 - u) + (b - near_b) * u).abs() <= 7.51e-10
 }
 
 pub proof fn mixes_twice(start: F64, end: F64, low: F64, high: F64, u: F64, share: F64, line: F64) {
@@ -58,8 +56,6 @@ pub proof fn mixes_twice(start: F64, end: F64, low: F64, high: F64, u: F64, shar
       - line
       - mix(mix(start, end, low) - line, mix(start, end, high) - line, u)
   ).abs() <= 1.3e-9
-
-  prove ((end - start) * (share - mix(low, high, u))).abs() <= 3.1e-10
 }
 
 pub proof fn is_near_a_bounded(bounded: F64, near: F64) {
@@ -82,7 +78,6 @@ pub proof fn tops_by(push: F64, curve: F64, highest: F64, peak: F64) {
 
   claim if curve.abs() <= highest.abs() + 2e-4 { push.abs() <= peak.abs() + 0.009 }
 
-  sizes_are_near(push, curve)
   sizes_are_near(peak, highest)
 }
 

@@ -149,9 +149,26 @@ test "a grid with a missing height is refused, and so is a missing file" with sc
   })
 }
 
+test "ground that can't be solved is refused, with no report" with scenarios {
+  with_tool(() => {
+    heights = "0 9000 0 9000 0 9000 0 9000 0"
+    write_file("spikes.asc", "ncols 3 nrows 3 xllcorner 0 yllcorner 0 cellsize 0.1\n{heights}")
+    problem = "the wind couldn't be solved, since the ground is too jagged for its cell size"
+    expect run_command("spikes.asc --speed 8 --from 250") == failed(1, "spikes.asc: {problem}")
+  })
+}
+
+test "a wind that equals the threshold reaches it, in the summary too" with scenarios {
+  with_tool(() => {
+    expect run_command("level.asc --speed 5 --from 250").stdout.contains("Drifting  on 100% of")
+    expect run_command("level.asc --speed 4.99999 --from 250").stdout.contains("Drifting  on 0% of")
+  })
+}
+
 test "a forecast that's out of range is refused" with scenarios {
   forecast = each(
     "--speed -1 --from 0",
+    "--speed 200.1 --from 0",
     "--speed nan --from 0",
     "--speed 5 --from 361",
     "--speed 5",

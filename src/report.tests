@@ -1,4 +1,4 @@
-// Checks the table of slopes against a slow model of the ground inside an outline.
+// Checks the tables, and that of the slopes against a slow model of the ground inside an outline.
 import vectors { Vec2, vec2 }
 import ./samples
 import ./terrain { Point }
@@ -169,4 +169,38 @@ test "a slope's top wind and deepest gain are at least those of any area inside 
     if part[1] == "9.0" { expect whole[1] == "9.0" }
     if part[5] == "2.0" { expect whole[5] == "2.0" }
   }
+}
+
+test "a change counts from half a centimeter a day, in every column" {
+  corners = drawn([(0, 0), (3, 0), (0, 3)])
+  for (change, row) in [
+    (0.5, "loading 9.0 m/s 0% 100% 0.5 cm/day"),
+    (0.499, "unchanged 9.0 m/s 0% 0% -"),
+    (-0.499, "unchanged 9.0 m/s 0% 0% -"),
+    (-0.5, "scoured 9.0 m/s 100% 0% -"),
+  ] {
+    expect printed(corners, :origin, List.filled(16, Drift { speed: 9.0, change })).join(" ") == row
+  }
+}
+
+fn chair(speed: F64, from: lifts.Hand, distance: F64) -> LiftOutlook {
+  LiftOutlook {
+    name: "Chair",
+    length: 1312.4,
+    strongest: lifts.Crosswind { speed, from, distance },
+  }
+}
+
+test "a lift's row has its side and place, unless its crosswind rounds to nothing" {
+  expect lift_table([
+    chair(15.66, :left, 1246.6),
+    chair(0.06, :right, 30.2),
+    chair(0.04, :left, 9.0),
+  ]) == """
+    Lift      Strongest crosswind  From       Where
+    L1 Chair             15.7 m/s  the left   1247 m of 1312 m
+    L2 Chair              0.1 m/s  the right  30 m of 1312 m
+    L3 Chair              0.0 m/s  -          -
+
+    """
 }

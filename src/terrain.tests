@@ -20,7 +20,20 @@ test "a header may use capitals, any order, cell centers and Windows line ends" 
 test "a gap is refused wherever it is, and however it's marked" {
   var words: List<Text> = ["1", "2", "3", "4", "5", "6"]
   at = each(0..6)
-  words[at] = each("0", "-0.0", "-9999", "32767", "-3.4e38", "1e999", "nan", "inf", "NA", "*")
+  words[at] = each(
+    "0",
+    "-0.0",
+    "-1000.1",
+    "9000.1",
+    "-9999",
+    "32767",
+    "-3.4e38",
+    "1e999",
+    "nan",
+    "inf",
+    "NA",
+    "*",
+  )
   expect refusal("{header}NODATA_value 0\n{words.join(" ")}")
     == "the height in row {at / 3 + 1}, column {at % 3 + 1} is missing: found {words[at]}"
 }
@@ -53,13 +66,18 @@ test "a bad header is refused" {
   expect refusal(header.replace("3", "0")) == "ncols has to be a whole number, at least 1"
   expect refusal(header.replace("200", "north")) == "yllcorner has to be a number"
   expect refusal(header.replace("200", "1e20")) == "yllcorner is too far away to be in meters"
-  expect refusal(header.replace("size 10", "size 0.00027"))
-    == "cellsize has to be in meters, from 0.1 to 100000"
+  for size in ["0.00027", "0.099", "100001"] {
+    expect refusal(header.replace("size 10", "size {size}"))
+      == "cellsize has to be in meters, from 0.1 to 100000"
+  }
 }
 
 test "points are placed on the grid" {
   terrain = parse("{header}1 2 3 4 5 6")
   expect terrain.in_cells(Point { x: 125.0, y: 200.0 }) == vec2(2.0, -0.5)
   expect terrain.contains(Point { x: 130.0, y: 200.0 })
-  expect not terrain.contains(Point { x: 130.1, y: 200.0 })
+  expect terrain.contains(Point { x: 100.0, y: 220.0 })
+  for (x, y) in [(130.1, 200.0), (99.9, 200.0), (100.0, 199.9), (100.0, 220.1)] {
+    expect not terrain.contains(Point { x, y })
+  }
 }

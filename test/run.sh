@@ -24,3 +24,10 @@ expect_text err 'row 1, column 2 is missing'
 
 expect_exit 0 "$PROGRAM" --help
 expect_text out usage
+
+# A report that couldn't be written mustn't look like a finished one.
+if [ -w /dev/full ]; then
+  printf 'ncols 2\nnrows 1\nxllcorner 0\nyllcorner 0\ncellsize 10\n5 5\n' > level.asc
+  expect_exit 3 sh -c '"$PROGRAM" level.asc --speed 10 --from 270 > /dev/full'
+  expect_text err 'the report is incomplete'
+fi

@@ -24,13 +24,15 @@
 - Beyond the grid, the ground carries on at the heights of its edge, so results near an edge are rougher.
 - Every wind is read 10 m above the ground, even where a lift's cable hangs higher. Drifting uses the
   whole wind, including its climb along a slope. A crosswind is horizontal.
-- A wind that equals the threshold reaches it.
+- Between the cells' centers, a lift's wind is a blend of the four around it.
+- A wind that equals the threshold reaches it. It's rounded to a millionth of a m/s first.
 - Blown snow takes about 50 m to be picked up or to settle, and drifts weigh 300 kg/m³.
 - A height is missing if it's the header's `NODATA_value`, isn't a number, or is outside -1000 to
   9000 m, as the usual gap markers are.
 - A grid's rows may wrap over lines. But if it has as many lines as rows, each must have `ncols` heights.
 - Cells are from 0.1 m to 100 km wide, which refuses a grid in degrees. Speeds are from 0 to 200 m/s.
 - Ground that's too jagged to solve, such as kilometer-high spikes on meter-wide cells, is refused.
+  So is any for which the solved wind doesn't conserve air, with a message that says so.
 - Coordinates are trusted to about 15 digits, which is 10 nanometers in UTM. An outline that reaches
   less far than that into a cell only touches it, and a share that's that near to four fifths, or to
   half a percent, counts as reaching it.

@@ -56,27 +56,42 @@ downslope storms, so it overstates the wind behind a sharp crest. Depths assume 
 loose snow, and haven't been checked against measurements: use them to compare slopes.
 
 ## What's proved, checked and tested
-**Proved**
-- The flow through every ground face is zero. What enters a cell of air leaves it, exactly, and two
-  neighbors agree on the face between them. These hold because the flows are whole numbers, and each
-  vertical one is worked out from the sides below it. They don't say that the flow is the right one.
-- Each slope in the list gets exactly one label, which follows the table above for that slope's cells
-  and its area in each. So it's unchanged if the wind in all of them is below the threshold. An
-  allowance for rounded coordinates settles a tie, but never lets less than 79.99% pass for four fifths.
-  Finding the cells, their areas, and their wind and snow, is only tested.
-- A list of heights is accepted exactly when it has the header's count and each is a number from
-  -1000 to 9000 that isn't the gap marker. Reading the header is only tested.
-- A lift's crosswind is the strongest of the readings along it. That those include the true peak is
-  only tested.
+**Proved,** for any run that ends with a report
+- **Flows.** The flow through every ground face is zero. What enters a cell of air leaves it, exactly,
+  and two neighbors agree on the face between them. These hold because the flows are whole numbers, and
+  each vertical one is worked out from the sides below it. That the reported wind agrees with them is
+  checked on every run, and it's proved that the check can't be skipped.
+- **Labels.** Each slope in the list gets exactly one label, which follows the table above. It's judged
+  by at least one cell, and by the wind and snow that were worked out for each of its cells. So it's
+  unchanged if the wind in all of them is below the threshold. An allowance for rounded coordinates
+  settles a tie, but never lets less than 79.99% pass for four fifths. Finding a slope's cells and its
+  area in each is only tested, and so are the wind and the snow themselves.
+- **Top wind and deepest gain** are the greatest in any of a slope's cells, so they're at least those of
+  any slope whose cells it has. That it has all the cells of an area inside it is only tested.
+- **Heights.** A grid that's accepted has as many heights as its `ncols` and `nrows` say, and each cell
+  has the number from its own place in the file. Each is from -1000 to 9000, and none is the header's
+  `NODATA_value`. Reading the corner and the cell size, refusing uneven rows, and that a good file is
+  accepted, are only tested.
+- **Crosswinds.** No point of a lift has a crosswind more than 0.01 m/s above the reported one, and some
+  point has that one. The 0.01 is room for rounding, and the proof covers grids of up to 100,000 cells a
+  side and winds of up to 1000 m/s. Placing the lift on the grid, its direction, and the crosswind's side
+  and distance are only tested.
 
-**Checked on every run:** the equations for the smallest change are solved, in every cell, to a
-millionth of the forecast wind. Otherwise there's no report.
+The proofs stop at the numbers and labels. Printing them is only tested.
+
+**Checked on every run.** If either check fails, there's no report.
+- The equations for the smallest change are solved, in every cell, to a millionth of the forecast wind.
+- In every cell, the vertical wind that the report reads is the one that the proved flows need, to a
+  ten-thousandth of the forecast wind plus the rounding of the flows. The report's horizontal wind is
+  read from those same flows.
 
 **Only tested**
-- That those equations give the smallest change, against a separate model built from the cells' shapes.
-- The wind at 10 m, which is within 1% of the forecast speed of the exact solution for a long ridge.
-  Its horizontal part is read from the proved flows, and its vertical part from the solved equations.
-- A slope's row in the table, against a separate model of the ground inside its outline, and that its
-  top wind and deepest gain are at least those of an area inside it.
+- That those equations give the smallest change, against a separate model built from the cells' shapes,
+  on grids of up to a thousand heights.
+- Turning the flows into the wind at 10 m. It's within 1% of the forecast speed of the exact solutions
+  for a long ridge and for round hills, with the wind at a slant to the grid, in each stability, and on
+  slopes of up to 35° in neutral air. Those hills are smooth, and at least 20 cells across. Rougher
+  ground has no exact solution to compare with.
+- A slope's row in the table, against a separate model of the ground inside its outline.
 - That drifting only moves snow, and never takes it from a calm cell.
-- The places file, the maps and the printed tables.
+- The places file, the maps, the printed tables and the exit codes.

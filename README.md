@@ -60,7 +60,7 @@ loose snow, and haven't been checked against measurements: use them to compare s
 - **Flows.** The flow through every ground face is zero. What enters a cell of air leaves it, exactly,
   and two neighbors agree on the face between them. These hold because the flows are whole numbers, and
   each vertical one is worked out from the sides below it. That the reported wind agrees with them is
-  checked on every run, and it's proved that the check can't be skipped.
+  checked on every run, and it's proved that the solver hands over no wind that hasn't passed that check.
 - **Labels.** Each slope in the list gets exactly one label, which follows the table above. It's judged
   by at least one cell, and by the wind and snow that were worked out for each of its cells. So it's
   unchanged if the wind in all of them is below the threshold. An allowance for rounded coordinates

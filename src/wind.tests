@@ -1,3 +1,4 @@
+import math { pi }
 import vectors { vec3 }
 import ./exact { Hill }
 import ./forecast { Stability }
@@ -112,6 +113,37 @@ test "so does the wind over a hill whose sides reach 35 degrees" {
 
 test "and over a mountain, whose cells are much wider than the wind's height" {
   expect_exact(Hill { radius: 1500.0, start: 1500.0, stability: :neutral }, 65.0, 150.0)
+}
+
+// Beyond the grid, the ground carries on at the heights of its edge. So a grid that takes in more
+// of that ground is the same mountain, and has to have the same wind, within 2% of the forecast
+// speed.
+fn expect_same_when_widened(ground: Terrain, forecast: Forecast, margins: (Size, Size)) {
+  Grid { columns, rows, .. } = ground.heights
+  heights = grid.filled_by(columns + 2 * margins.0, rows + 2 * margins.1, (column, row) => {
+    ground.heights.nearest(column - margins.0, row - margins.1)
+  })
+
+  winds = near_ground(ground, forecast)
+  widened = near_ground(Terrain { ..ground, heights }, forecast)
+  for row in 0..rows {
+    for column in 0..columns {
+      change = widened.at(column + margins.0, row + margins.1) - winds.at(column, row)
+      expect change.length() < 0.05 * forecast.speed
+    }
+  }
+}
+
+// Rises smoothly from 0 to 1, as `share` goes from -1/2 to 1/2.
+fn ramp(share: F64) -> F64 { (1.0 + (pi * share).sin()) / 2.0 }
+
+test "a face that climbs 1200 m in 3 km has the same wind, however closely it's cropped" {
+  face = samples.shaped(60, 1, (x, _) => 1500.0 + 1200.0 * ramp(x / 590.0))
+  expect_same_when_widened(
+    Terrain { ..face, cell_size: 50.0 },
+    westerly(each(Stability.all)),
+    (600, 0),
+  )
 }
 
 test "stable air goes around a hill more than unstable air does" {

@@ -146,6 +146,26 @@ test "a face that climbs 1200 m in 3 km has the same wind, however closely it's 
   )
 }
 
+type Climb = Int where -300 <= it <= 300
+
+// The ground climbs some meters to the east and to the north, and has a peak or a hollow.
+test "any mountainside has the same wind, however closely it's cropped" (
+  climbs: (Climb, Climb, Climb),
+  stability: Stability,
+  from: u8,
+) {
+  mountainside = samples.shaped(14, 12, (x, y) => {
+    peak = ramp(x / 65.0 + 0.5) * ramp(y / 55.0 + 0.5) / 2.0
+    F64(climbs.0) * ramp(x / 130.0) + F64(climbs.1) * ramp(y / 110.0) + F64(climbs.2) * peak
+  })
+
+  expect_same_when_widened(
+    Terrain { ..mountainside, cell_size: 50.0 },
+    Forecast { speed: 10.0, from: F64(from) * 1.4, stability },
+    (26, 26),
+  )
+}
+
 test "stable air goes around a hill more than unstable air does" {
   ground = samples.shaped(21, 21, (x, y) => hill(x, y))
   var last_turn = 0.0, last_climb = 10.0

@@ -16,7 +16,7 @@ The report ends like this:
     S4 Nursery     unchanged   9.0 m/s      0%       0%             -
 
     Lift                    Strongest crosswind  From       Where
-    L1 Summit Express                  15.7 m/s  the left   1247 m of 1312 m
+    L1 Summit Express                  15.7 m/s  the left   1248 m of 1312 m
     L2 Valley T-bar                     0.8 m/s  the right  702 m of 702 m
     L3 Little Peak Gondola             12.1 m/s  the left   1373 m of 1373 m
 
@@ -92,6 +92,8 @@ The proofs stop at the numbers and labels. Printing them is only tested.
   for a long ridge and for round hills, with the wind at a slant to the grid, in each stability, and on
   slopes of up to 35° in neutral air. Those hills are smooth, and at least 20 cells across. Rougher
   ground has no exact solution to compare with.
+- That cropping the grid closer, where the ground beyond is level with its edge, changes the wind by less
+  than 5% of the forecast speed, on smooth mountainsides.
 - A slope's row in the table, against a separate model of the ground inside its outline.
 - That drifting only moves snow, and never takes it from a calm cell.
 - The places file, the maps, the printed tables and the exit codes.

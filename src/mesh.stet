@@ -69,28 +69,40 @@ pub data Mesh {
   vertical_cost: F64,
 }
 
+// Returns the height from the lowest ground to the summit.
+fn relief(terrain: Terrain) -> F64 { (terrain.highest() - terrain.lowest()) / terrain.cell_size }
+
+// Returns how far the lid has to be above the summit, if it's to leave the mountain's wind alone.
+// Ground disturbs the air as far as it's wide, and several times as far as it's high.
+fn clearance(terrain: Terrain, stability: Stability) -> F64 {
+  extent = F64(max(terrain.heights.columns, terrain.heights.rows))
+
+  // No mountain is over twice as high as it's wide. The cap keeps a grid of spikes to a small mesh.
+  max(extent / stretch(stability), 4.0 * min(relief(terrain), 2.0 * extent))
+}
+
+// Stable air flows as neutral air would if every height were this many times as great.
+fn stretch(stability: Stability) -> F64 { stability.vertical_cost.sqrt() }
+
 // Returns how many stacks lie beyond each edge of the grid. They carry on at the heights of the
-// edge, and put the open sides about a grid's width away, where they hardly affect the mountain's
-// wind.
-pub fn apron(terrain: Terrain) -> Size {
-  reach = max(terrain.heights.columns, terrain.heights.rows)
+// edge, and put the open sides as far away, for the air, as the lid is.
+pub fn apron(terrain: Terrain, stability: Stability) -> Size {
+  reach = clearance(terrain, stability) * stretch(stability)
   var stacks = 2
-  while (1 << stacks) < reach { stacks += 1 }
+  while F64(1 << stacks) < reach.round() { stacks += 1 }
   stacks
 }
 
 pub fn Mesh.new(terrain: Terrain, stability: Stability) -> Mesh {
   heights = terrain.heights
-  margin = apron(terrain)
+  margin = apron(terrain, stability)
   xs = axis_with_apron(heights.columns, margin)
   ys = axis_with_apron(heights.rows, margin)
 
   // A bump that's one cell wide disturbs the air up to about this height.
-  bump_reach = 1.0 / stability.vertical_cost.sqrt()
-  summit = terrain.highest()
-  relief = (summit - terrain.lowest()) / terrain.cell_size
-  extent = F64(max(heights.columns, heights.rows))
-  headroom = max(max(extent * bump_reach, relief), min_headroom / terrain.cell_size)
+  bump_reach = 1.0 / stretch(stability)
+  (summit, rise) = (terrain.highest(), relief(terrain))
+  headroom = max(max(clearance(terrain, stability), rise), min_headroom / terrain.cell_size)
 
   depths = grid.filled_by(xs.positions.size, ys.positions.size, (column, row) => {
     height = heights.nearest(column - margin, row - margin)
@@ -98,7 +110,7 @@ pub fn Mesh.new(terrain: Terrain, stability: Stability) -> Mesh {
   })
 
   // This makes the lowest gap a fraction of `bump_reach`.
-  growth = (1.0 + (headroom + relief) / bump_reach).pow(1.0 / F64(layers))
+  growth = (1.0 + (headroom + rise) / bump_reach).pow(1.0 / F64(layers))
   Mesh { xs, ys, depths, layering: Layering(growth), vertical_cost: stability.vertical_cost }
 }
 

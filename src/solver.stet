@@ -65,7 +65,13 @@ fn sides(mesh: Mesh, heading: Vec2<F64>, potential: Field, side: Side) -> Field 
 fn find_potential(mesh: Mesh, wanted: Field, rounds: Int) -> Field {
   claim if succeeds { is_solution(mesh, result, wanted) }
 
-  potential = search(mesh, wanted, rounds)
+  var potential = search(mesh, wanted, rounds)
+  if is_solution(mesh, potential, wanted) { return potential }
+
+  // Beside a sheer cliff, the search's own rounding adds up to more than the tolerance. A second
+  // search for what's left has small numbers to work with, and so gets much closer.
+  rest = search(mesh, equations.shortfall(mesh, potential, wanted), rounds)
+  blend(edit potential, 1.0, rest, 1.0)
   if not is_solution(mesh, potential, wanted) { fail SolveError.unsettled }
   potential
 }

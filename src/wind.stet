@@ -16,7 +16,7 @@ pub type Winds = Grid<Vec3<F64>>
 
 pub fn near_ground(terrain: Terrain, forecast: Forecast) -> Winds {
   solved = solver.solve(Mesh(terrain, forecast.stability), forecast.heading())
-  margin = mesh.apron(terrain)
+  margin = mesh.apron(terrain, forecast.stability)
   height = reading_height / terrain.cell_size
 
   // The equations are linear, so the flow for a speed of 1 only has to be scaled.

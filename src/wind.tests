@@ -198,3 +198,10 @@ test "a sheer cliff speeds the wind up, but not absurdly" {
   expect winds.cells.any(wind => wind.length() > 15.0)
   expect winds.cells.all(wind => wind.length() < 30.0)
 }
+
+test "a 300 m wall on meter-wide cells is solved" {
+  wall =
+    samples.shaped(60, 60, (x, y) => if x + 40.0 * (y / 30.0).sin() > 0.0 { 300.0 } else { 0.0 })
+  winds = near_ground(Terrain { ..wall, cell_size: 1.0 }, westerly(:very_stable))
+  expect winds.cells.any(wind => wind.length() > 15.0)
+}

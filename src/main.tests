@@ -131,6 +131,23 @@ test "the printed winds are the exact ones for a round hill" with scenarios {
   })
 }
 
+test "a slope and a lift may run to the very edge of the grid" with scenarios {
+  with_tool(() => {
+    write_file("edge.asc", "ncols 2 nrows 3 xllcorner 139.6 yllcorner 0 cellsize 2.4\n5 5 5 5 5 5")
+    write_file("places", "slope All: 139.6,0 144.4,0 144.4,7.2 139.6,7.2\nlift Up: 140,0 140,7.2")
+    outcome = run_command("edge.asc places --speed 8 --from 270 --no-maps")
+    expect outcome.stderr == ""
+    expect outcome.stdout.ends_with("""
+      Slope   Label      Top wind  Losing  Gaining  Deepest gain
+      S1 All  unchanged   8.0 m/s      0%       0%             -
+
+      Lift   Strongest crosswind  From      Where
+      L1 Up              8.0 m/s  the left  0 m of 7 m
+
+      """)
+  })
+}
+
 test "a mistake in the places is refused" with scenarios {
   with_tool(() => {
     write_file("places", "lift Short: 50,0\n")

@@ -1,3 +1,4 @@
+import ./footprint
 import ./samples
 
 // It runs from -50,-50 to 50,50.
@@ -36,4 +37,44 @@ test "a mistake is refused, with its line" {
     == "line 1: 1,51 is outside the grid, which runs from -50,-50 to 50,50"
   expect refusal("slope Bowl: 0,0 1,1 1,0\nslope BOWL: 0,0 2,2 2,0")
     == "line 2: there's already a slope named BOWL"
+}
+
+// These are in millimeters, so that the files can be written with no rounding.
+type Offset = Int where -10_000_000_000 <= it <= 10_000_000_000
+type HalfCell = Int where 50 <= it <= 50_000
+type Count = Int where 1 <= it <= 12
+
+test "a point on any edge of any grid is on it, and one that's a millimeter further isn't" (
+  west: Offset,
+  south: Offset,
+  half_cell: HalfCell,
+  columns: Count,
+  rows: Count,
+  is_by_center: Bool,
+) {
+  (key, shift) = if is_by_center { ("center", Int(half_cell)) } else { ("corner", 0) }
+  site = terrain.parse("""
+    ncols {columns} nrows {rows} cellsize {2 * half_cell}e-3
+    xll{key} {west + shift}e-3 yll{key} {south + shift}e-3
+    {"5 ".repeat(columns * rows)}
+    """)
+
+  (east, north) = (west + 2 * half_cell * columns, south + 2 * half_cell * rows)
+  corners: List<(Int, Int)> = [(west, south), (east, south), (east, north), (west, north)]
+  outline = corners.map(((x, y)) => "{x}e-3,{y}e-3").join(" ")
+  parts = footprint.of(parse("slope All: {outline}", site).slopes[0], site)
+  expect parts.size == columns * rows
+  expect parts.all(part => {
+    site.heights.has(part.cell.column, part.cell.row) and part.area == footprint.whole
+  })
+
+  beyond: List<(Int, Int)> = [
+    (west - 1, south),
+    (east, south - 1),
+    (east + 1, north),
+    (west, north + 1),
+  ]
+  for (x, y) in beyond {
+    expect parse("slope All: {outline} {x}e-3,{y}e-3", site) fails PlaceError { .. }
+  }
 }

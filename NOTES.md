@@ -40,5 +40,6 @@
 - Slopes may overlap.
 - On a map, a slope's key is amid the cells whose centers it holds, or else those that its outline runs
   through.
-- A point outside the grid is refused. So are two slopes, or two lifts, whose names match, whatever their case.
+- A point outside the grid is refused, but one that's on its edge to those 15 digits isn't.
+- Two slopes, or two lifts, whose names match are refused, whatever their case.
 - A character on a map shows the mean of its cells, so a table can show a peak that the map doesn't.

@@ -27,15 +27,9 @@ pub fn of(slope: Place, ground: Terrain) -> List<Part> {
 
   // Here a cell's edges are at whole numbers.
   corners = slope.points.map(point => ground.in_cells(point) + vec2(0.5, 0.5))
-  parts = enclosed(borders.around(corners), blur(ground))
+  parts = enclosed(borders.around(corners), ground.blur())
   if parts.size > 0 { return parts }
   outline.sampled_cells(slope, ground).map(cell => Part { cell, area: whole })
-}
-
-// Returns how far rounding can move a point on this grid, in cells. It grows with the coordinates.
-fn blur(ground: Terrain) -> F64 {
-  reach = max(ground.corner.x.abs(), ground.corner.y.abs()) / ground.cell_size
-  8.0 * F64.epsilon() * (reach + F64(max(ground.heights.columns, ground.heights.rows)))
 }
 
 // What the borders in one cell add to the area of that cell, and of each one further east.

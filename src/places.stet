@@ -73,7 +73,7 @@ fn parse_line(line: Str, ground: Terrain) -> (Kind, Place) {
 fn parse_point(word: Str, ground: Terrain) -> Point {
   point = read_point(word)
     else fail Mistake { problem: "expected a point such as 400,950, but found {word}" }
-  if ground.contains(point) { return point }
+  if ground.on_grid(point) is some(placed) { return placed }
 
   (near, far) = (ground.corner, ground.far_corner())
   fail Mistake {

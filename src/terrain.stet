@@ -220,9 +220,19 @@ pub fn Terrain.far_corner(self) -> Vec2<F64> {
   vec2(@corner.x + size.x, @corner.y + size.y)
 }
 
-// A point on the edge counts.
-pub fn Terrain.contains(self, point: Point) -> Bool {
-  @corner.x <= point.x <= @far_corner().x and @corner.y <= point.y <= @far_corner().y
+// Returns how far rounding can move a point on this grid, in cells. It grows with the coordinates.
+pub fn Terrain.blur(self) -> F64 {
+  reach = max(@corner.x.abs(), @corner.y.abs()) / @cell_size
+  8.0 * F64.epsilon() * (reach + F64(max(@heights.columns, @heights.rows)))
+}
+
+// Returns none if a point is outside the grid. One on the edge counts, and if rounding has carried
+// it past the edge, it's moved back.
+pub fn Terrain.on_grid(self, point: Point) -> Point? {
+  far = @far_corner()
+  (x, y) = (point.x.clamp(@corner.x, far.x), point.y.clamp(@corner.y, far.y))
+  if max((x - point.x).abs(), (y - point.y).abs()) > @blur() * @cell_size { return none }
+  Point { x, y }
 }
 
 // Returns a point's column and row, which are whole numbers at the center of a cell.

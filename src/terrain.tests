@@ -75,9 +75,11 @@ test "a bad header is refused" {
 test "points are placed on the grid" {
   terrain = parse("{header}1 2 3 4 5 6")
   expect terrain.in_cells(Point { x: 125.0, y: 200.0 }) == vec2(2.0, -0.5)
-  expect terrain.contains(Point { x: 130.0, y: 200.0 })
-  expect terrain.contains(Point { x: 100.0, y: 220.0 })
+  for (x, y) in [(130.0, 200.0), (100.0, 220.0)] {
+    expect terrain.on_grid(Point { x, y }) == Point { x, y }
+  }
+
   for (x, y) in [(130.1, 200.0), (99.9, 200.0), (100.0, 199.9), (100.0, 220.1)] {
-    expect not terrain.contains(Point { x, y })
+    expect terrain.on_grid(Point { x, y }) is none
   }
 }

@@ -16,6 +16,31 @@ test "the ground is shaded in round bands, under its slopes and lifts" {
     """
 }
 
+// Returns each key on a map as a reader would take it, with its column and its line from the top.
+fn keys_on(map: Str) -> List<(Text, Int, Int)> {
+  var keys = List<(Text, Int, Int)>()
+  for row, line in map.lines().filter(line => line.starts_with("│")) {
+    for column, char in line.char_list()[1..] {
+      if char is 'S' | 'L' { keys.push(("", column, row)) }
+      if char is 'S' | 'L' | '0'..='9' { keys[keys.size - 1].0.push_char(char) }
+    }
+  }
+
+  keys
+}
+
+test "runs that lie side by side each keep their own key" {
+  ground = samples.shaped(24, 6, (_, _) => 0.0)
+  runs = List.filled_by(11, at => {
+    (west, east) = (20 * at - 110, 20 * at - 90)
+    "slope Run {at}: {west},-30 {east},-30 {east},30 {west},30"
+  })
+
+  map = heights(ground, places.parse(runs.join("\n"), ground), 24)
+  expect keys_on(map).sorted_by(key => key.1).map(key => key.0).join(" ")
+    == "S1 S2 S3 S4 S5 S6 S7 S8 S9 S10 S11"
+}
+
 test "rounding errors in an even wind don't show" {
   winds = grid.filled_by(10, 2, (column, _) => vec3(8.0 + 1e-9 * F64(column - 5), 0.0, 0.0))
   expect speeds(winds, 10).lines()[2..] == ["│          │", "└──────────┘", "[ ] 8+ m/s"]

@@ -41,6 +41,59 @@ test "runs that lie side by side each keep their own key" {
     == "S1 S2 S3 S4 S5 S6 S7 S8 S9 S10 S11"
 }
 
+type Line = Int where 0 <= it <= 11
+type Side = Int where 1 <= it <= 12
+type Narrow = Int where 10 <= it <= 40
+
+// A slope over a block of cells, or a lift from one of its corners to the other.
+data Block { is_lift: Bool, columns: (Line, Line), rows: (Line, Line) }
+
+// Returns the first of some cells, and the one after the last.
+fn spanned(ends: (Line, Line), cells: Int) -> (Int, Int) {
+  (min(ends.0 % cells, ends.1 % cells), max(ends.0 % cells, ends.1 % cells) + 1)
+}
+
+fn Block.line(self, name: Str, columns: Int, rows: Int) -> Text {
+  ((x0, x1), (y0, y1)) = (spanned(@columns, columns), spanned(@rows, rows))
+  (west, east) = (10 * x0 - 5 * columns + 1, 10 * x1 - 5 * columns - 1)
+  (south, north) = (10 * y0 - 5 * rows + 1, 10 * y1 - 5 * rows - 1)
+  if @is_lift { return "lift {name}: {west},{south} {east},{north}" }
+  "slope {name}: {west},{south} {east},{south} {east},{north} {west},{north}"
+}
+
+test "every key is whole and on its own ground, or else is named below the map" (
+  drawn: [Block?; 30],
+  columns: Side,
+  rows: Side,
+  width: Narrow,
+) {
+  blocks = drawn.filter_map(block => block)
+  keys = List.filled_by(blocks.size, at => {
+    number = blocks[..at + 1].count(block => block.is_lift == blocks[at].is_lift)
+    if blocks[at].is_lift { "L{number}" } else { "S{number}" }
+  })
+
+  ground = samples.shaped(columns, rows, (_, _) => 0.0)
+  lines = List.filled_by(blocks.size, at => blocks[at].line(keys[at], columns, rows))
+  named = places.parse(lines.join("\n"), ground)
+  calm = ground.heights.map(_ => Drift { speed: 0.0, change: 0.0 })
+  (across, down) = canvas.size_for(columns, rows, width)
+  for map in [heights(ground, named, width), drifting(calm, ground, named, width)] {
+    shown = keys_on(map)
+    left_off = (map.cut_text("No room for").1 else "").cut('.').0.replace(",", "")
+    expect (shown.map(key => key.0) + left_off.words().map(word => "{word}")).sorted()
+      == keys.sorted()
+    if keys.size > 0 and across >= 3 { expect shown.size > 0 }
+
+    for (key, column, line) in shown {
+      block = blocks[keys.find(key) else panic("it's one of the keys")]
+      ((x0, x1), (y0, y1)) = (spanned(block.columns, columns), spanned(block.rows, rows))
+      expect column * columns < x1 * across and (column + key.size) * columns > x0 * across
+      expect (down - line - 1) * rows < y1 * down and (down - line) * rows > y0 * down
+    }
+  }
+}
+
 test "rounding errors in an even wind don't show" {
   winds = grid.filled_by(10, 2, (column, _) => vec3(8.0 + 1e-9 * F64(column - 5), 0.0, 0.0))
   expect speeds(winds, 10).lines()[2..] == ["│          │", "└──────────┘", "[ ] 8+ m/s"]

@@ -39,7 +39,8 @@
 - An outline that encloses no area has the cells that it runs through, and each counts the same.
 - Slopes may overlap.
 - On a map, a slope's key is amid the cells whose centers it holds, or else those that its outline runs
-  through.
+  through. A lift's is halfway along it. If another key is there, it moves to the nearest of those cells
+  that has room, and smaller places choose first. If none has, it's named below the map.
 - A point outside the grid is refused, but one that's on its edge to those 15 digits isn't.
 - Two slopes, or two lifts, whose names match are refused, whatever their case.
 - A character on a map shows the mean of its cells, so a table can show a peak that the map doesn't.

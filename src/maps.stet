@@ -62,32 +62,55 @@ fn shaded(values: Grid<F64>, width: Width, unit: Str) -> (Canvas, Text) {
   (Canvas(means.map(value => bands.shade(value)), values.columns, values.rows), bands.key(unit))
 }
 
-fn mark_places(edit map: Canvas, places: Places, ground: Terrain) {
-  routes = places.lifts.map(
-    lift => outline.cells_along(lift.points.map(point => ground.in_cells(point)), ground)
-  )
-  for route in routes {
-    for cell in route { map.label(cell, "•") }
+// A slope's or a lift's key, and the cells where it may go, from the best to the worst.
+data Tag { key: Text, spots: List<Cell> }
+
+// Draws the lifts and the keys. Returns a line that names any key for which there's no room.
+fn mark_places(edit map: Canvas, places: Places, ground: Terrain) -> Text {
+  var tags = List<Tag>()
+  for at, slope in places.slopes {
+    tags.push(Tag { key: slope_key(at), spots: from_center(outline.sampled_cells(slope, ground)) })
   }
 
-  // Lifts often share a station, so their keys go halfway along.
-  for at, route in routes { map.label(route[route.size / 2], lift_key(at)) }
-  for at, slope in places.slopes {
-    map.label(central(outline.sampled_cells(slope, ground)), slope_key(at))
+  for at, lift in places.lifts {
+    route = outline.cells_along(lift.points.map(point => ground.in_cells(point)), ground)
+    for cell in route { map.mark(cell, '•') }
+
+    // Lifts often share a station, so their keys go halfway along.
+    tags.push(Tag { key: lift_key(at), spots: from_halfway(route) })
   }
+
+  // Small places have the least choice, so they choose first.
+  tags.sort_by(tag => tag.spots.size)
+  var left_off = List<Text>()
+  for tag in tags {
+    if tag.spots.first_where(cell => map.has_room(cell, tag.key)) is some(cell) {
+      map.label(cell, tag.key)
+    } else {
+      left_off.push(tag.key)
+    }
+  }
+
+  if left_off.is_empty() { return "" }
+  left_off.sort_by(key => (key[0], key.size, key[..]))
+  "No room for {left_off.join(", ")}.\n"
 }
 
-// Returns the cell that's nearest to the middle of them all.
-fn central(cells: [Cell]) -> Cell {
+// Sorts cells by how far they are from the middle of them all.
+fn from_center(cells: [Cell]) -> List<Cell> {
   (x, y) = (mean(cells.map(cell => F64(cell.column))), mean(cells.map(cell => F64(cell.row))))
-  cells.min_by(cell => (F64(cell.column) - x).hypot(F64(cell.row) - y))
-    else panic("a slope has a cell")
+  cells.sorted_by(cell => (F64(cell.column) - x).hypot(F64(cell.row) - y))
+}
+
+fn from_halfway(route: [Cell]) -> List<Cell> {
+  steps = List.filled_by(route.size, at => at).sorted_by(at => (at - route.size / 2).abs())
+  steps.map(at => route[at])
 }
 
 pub fn heights(ground: Terrain, places: Places, width: Width) -> Text {
   var (map, key) = shaded(ground.heights.map<F64>(height => height), width, "m")
-  mark_places(edit map, places, ground)
-  "Ground, with north at the top\n{map.text()}{key}"
+  left_off = mark_places(edit map, places, ground)
+  "Ground, with north at the top\n{map.text()}{key}{left_off}"
 }
 
 pub fn speeds(winds: Winds, width: Width) -> Text {
@@ -125,9 +148,9 @@ pub fn drifting(drifts: Grid<Drift>, ground: Terrain, places: Places, width: Wid
     canvas.size_for(drifts.columns, drifts.rows, width),
   )
   var map = Canvas(patches.map(patch => drift_mark(mean(patch))), drifts.columns, drifts.rows)
-  mark_places(edit map, places, ground)
+  left_off = mark_places(edit map, places, ground)
   key = "Scoured [=] {heavy}+  [-] {drift.noticeable}+   Loading [░] {drift.noticeable}+  [█] {heavy}+ cm/day\n"
-  "Drifting snow\n{map.text()}{key}"
+  "Drifting snow\n{map.text()}{key}{left_off}"
 }
 
 fn drift_mark(change: F64) -> Char {

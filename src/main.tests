@@ -166,6 +166,14 @@ test "a grid with a missing height is refused, and so is a missing file" with sc
   })
 }
 
+test "a gap that's marked -999 is refused, though the header doesn't say so" with scenarios {
+  with_tool(() => {
+    write_file("gap.asc", "{header}1805 -999 1807\n1800 1801 1802\n")
+    expect run_command("gap.asc --speed 8 --from 270")
+      == failed(1, "gap.asc: the height in row 1, column 2 is missing: found -999")
+  })
+}
+
 test "ground that can't be solved is refused, with no report" with scenarios {
   with_tool(() => {
     heights = "0 9000 0 9000 0 9000 0 9000 0"

@@ -38,6 +38,29 @@ test "a gap is refused wherever it is, and however it's marked" {
     == "the height in row {at / 3 + 1}, column {at % 3 + 1} is missing: found {words[at]}"
 }
 
+// A marker is a run of nines, or the end of a number type's range. Saving it in single precision
+// can change its digits, and the header may leave it out, name another or be unreadable.
+test "every usual gap marker is refused, whatever the header says, and all dry land is accepted" {
+  declared = each("", "NODATA_value -9999", "NODATA_value -999.9", "NODATA_value -999,0")
+  var markers: List<Text> = [
+    "-32768", "32767", "65535", "-2147483648", "-3.4028235e38", "1.70141e38",
+  ]
+  for nines in 3..=6 {
+    for decimals in ["", ".0", ".9", ".99", ".900024"] {
+      markers.push("-{"9".repeat(nines)}{decimals}")
+      if nines > 3 { markers.push("{"9".repeat(nines)}{decimals}") }
+    }
+  }
+
+  for marker in markers {
+    expect parse("{header}{declared}\n1 2 3 4 {marker} 6") fails :missing_height(2, 2, _)
+  }
+
+  // These run from the shore of the Dead Sea to the top of Everest.
+  expect parse("{header}{declared}\n-440 -99 0 999 999.9 8849").heights.cells
+    == [999.0, 999.9, 8849.0, -440.0, -99.0, 0.0]
+}
+
 test "the gap marker may be anywhere in the header, and only its own number is a gap" {
   var lines = header.lines().map(line => "{line}")
   lines.insert(each(0..=5), each("NODATA_value -99", "nodata_VALUE -9.9e1"))

@@ -69,7 +69,7 @@ loose snow, and haven't been checked against measurements: use them to compare s
 - **Top wind and deepest gain** are the greatest in any of a slope's cells, so they're at least those of
   any slope whose cells it has. That it has all the cells of an area inside it is only tested.
 - **Heights.** A grid that's accepted has as many heights as its `ncols` and `nrows` say, and each cell
-  has the number from its own place in the file. Each is from -1000 to 9000, and none is the header's
+  has the number from its own place in the file. Each is from -500 to 9000, and none is the header's
   `NODATA_value`. Reading the corner and the cell size, refusing uneven rows, and that a good file is
   accepted, are only tested.
 - **Crosswinds.** No point of a lift has a crosswind more than 0.01 m/s above the reported one, and some

@@ -2,8 +2,8 @@
 import vectors { Vec2, vec2 }
 import ./grid { Grid }
 
-// No ground is outside this range, but the usual markers for a gap, such as -9999 and 32767, are.
-pub type Height = F64 where -1000.0 <= it <= 9000.0
+// No dry land is outside this range, but the usual markers for a gap, such as -999 and 32767, are.
+pub type Height = F64 where -500.0 <= it <= 9000.0
 
 // The lower limit catches a grid whose cells are measured in degrees.
 pub type CellSize = F64 where 0.1 <= it <= 100_000.0
@@ -116,7 +116,7 @@ fn Header.gap_marker(self) -> F64? { (try @values.get("nodata_value")).to_float(
 
 fn read_height(word: Str, gap_marker: F64?) -> Height? {
   claim (result is not none)
-    == (word.to_float() is some(number) and -1000.0 <= number <= 9000.0 and gap_marker != number)
+    == (word.to_float() is some(number) and -500.0 <= number <= 9000.0 and gap_marker != number)
 
   number = try word.to_float()
   if gap_marker == number { return none }

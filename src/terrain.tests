@@ -23,6 +23,7 @@ test "a gap is refused wherever it is, and however it's marked" {
   words[at] = each(
     "0",
     "-0.0",
+    "-500.1",
     "-1000.1",
     "9000.1",
     "-9999",
@@ -67,8 +68,8 @@ test "the gap marker may be anywhere in the header, and only its own number is a
   marked = lines.join("\n")
   expect refusal("{marked}\n1 2 3\n4 -99.00 6")
     == "the height in row 2, column 2 is missing: found -99.00"
-  expect parse("{marked}\n0 99 -98.9\n-100 -1000 9000").heights.cells
-    == [-100.0, -1000.0, 9000.0, 0.0, 99.0, -98.9]
+  expect parse("{marked}\n0 99 -98.9\n-100 -500 9000").heights.cells
+    == [-100.0, -500.0, 9000.0, 0.0, 99.0, -98.9]
 }
 
 test "too few or too many heights are refused" {

@@ -156,7 +156,10 @@ test "any mountainside has the same wind, however closely it's cropped" (
 ) {
   mountainside = samples.shaped(14, 12, (x, y) => {
     peak = ramp(x / 65.0 + 0.5) * ramp(y / 55.0 + 0.5) / 2.0
-    F64(climbs.0) * ramp(x / 130.0) + F64(climbs.1) * ramp(y / 110.0) + F64(climbs.2) * peak
+    2000.0
+      + F64(climbs.0) * ramp(x / 130.0)
+      + F64(climbs.1) * ramp(y / 110.0)
+      + F64(climbs.2) * peak
   })
 
   expect_same_when_widened(

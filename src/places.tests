@@ -25,6 +25,10 @@ test "slopes and lifts are read in order, and may share a name" {
   expect parse("", ground()) == Places {}
 }
 
+test "a comment ends with its line, even if that ends with a bare carriage return" {
+  expect parse("# The resort\rslope Bowl: 0,0 10,0 0,10\r", ground()).slopes.size == 1
+}
+
 test "a mistake is refused, with its line" {
   expect refusal("\nrun A: 0,0 1,1") == "line 2: expected slope or lift at the start"
   expect refusal("lift A 0,0 1,1") == "line 1: expected a colon after the name"

@@ -29,6 +29,19 @@ test "a comment ends with its line, even if that ends with a bare carriage retur
   expect parse("# The resort\rslope Bowl: 0,0 10,0 0,10\r", ground()).slopes.size == 1
 }
 
+table LineEnd | text: Str {
+  unix        | "\n"
+  windows     | "\r\n"
+  old_mac     | "\r"
+}
+
+test "how the lines end changes neither the places nor the line of a mistake" (ends: [LineEnd; 4]) {
+  lines = ["# Slopes", "slope Bowl: 0,0 10,0 0,10", "# Lifts", "lift Chair: 0,0 5,5"]
+  text = List.filled_by(4, at => "{lines[at]}{ends[at].text}").join("")
+  expect parse(text, ground()) == parse(lines.join("\n"), ground())
+  expect refusal("{text}run") == "line 5: expected slope or lift at the start"
+}
+
 test "a mistake is refused, with its line" {
   expect refusal("\nrun A: 0,0 1,1") == "line 2: expected slope or lift at the start"
   expect refusal("lift A 0,0 1,1") == "line 1: expected a colon after the name"

@@ -83,6 +83,16 @@ test "too few or too many heights are refused" {
   expect parse(huge) fails :wrong_count(_, _, 0)
 }
 
+test "how the lines end changes neither the heights nor a refusal" {
+  end = each("\r\n", "\r")
+  for rows in ["1 2 3\n4 5 6\n", "1 2\n3 4\n5 6\n"] {
+    expect parse("{header}{rows}".replace("\n", end)) == parse("{header}{rows}")
+  }
+
+  expect refusal("{header}1 2\n3 4 5 6\n".replace("\n", end))
+    == "row 1 has 2 heights, but ncols is 3"
+}
+
 test "a bad header is refused" {
   expect refusal("") == "the header has no ncols"
   expect refusal("{header}nrows 2") == "the header has nrows twice"

@@ -29,6 +29,7 @@
 - Blown snow takes about 50 m to be picked up or to settle, and drifts weigh 300 kg/m³.
 - A height is missing if it's the header's `NODATA_value`, isn't a number, or is outside -500 to
   9000 m, as the usual gap markers are.
+- A line of either file may end with LF, CR LF or a bare CR.
 - A grid's rows may wrap over lines. But if it has as many lines as rows, each must have `ncols` heights.
 - Cells are from 0.1 m to 100 km wide, which refuses a grid in degrees. Speeds are from 0 to 200 m/s.
 - Ground that's too jagged to solve, such as kilometer-high spikes on meter-wide cells, is refused.

@@ -3,6 +3,7 @@
 //     slope North Bowl: 400,900 700,950 650,1300
 //     lift Summit Express: 200,100 600,1200
 import unicode
+import ./line_ends
 import ./terrain { Coordinate, Point, Terrain }
 
 // A slope's points are the corners of its outline. A lift's run from its start to its end.
@@ -25,7 +26,7 @@ type Mistake { problem: Text }
 
 pub fn parse(text: Str, ground: Terrain) -> Places {
   var places = Places {}, seen = Set<(Kind, Text)>()
-  for index, raw_line in text.trim_prefix("\u{feff}").lines() {
+  for index, raw_line in line_ends.split(text.trim_prefix("\u{feff}")) {
     line = raw_line.trim()
     if line.is_empty() or line.starts_with("#") { continue }
     (kind, place) = parse_line(line, ground) catch e {

@@ -1,6 +1,7 @@
 // The ground, as it's read from an Esri ASCII grid. All lengths are in meters.
 import vectors { Vec2, vec2 }
 import ./grid { Grid }
+import ./line_ends
 
 // No dry land is outside this range, but the usual markers for a gap, such as -999 and 32767, are.
 pub type Height = F64 where -500.0 <= it <= 9000.0
@@ -152,7 +153,7 @@ fn read_heights(words: [Str], columns: Size, rows: Size, gap_marker: F64?) -> Li
 // The format lets a row run over several lines. But if each row has one line, a short one has lost
 // a height, even when a long one makes up the total.
 fn check_rows(text: Str, columns: Size, rows: Size) {
-  lines = text.lines()
+  lines = line_ends.split(text)
     .filter(line => line.words().first() is some(word) and not header_keys.has(word.lower_ascii()))
   if lines.size != rows { return }
   for at, line in lines {

@@ -190,6 +190,13 @@ test "a wind that equals the threshold reaches it, in the summary too" with scen
   })
 }
 
+test "ground that's just below sea level is 0 m high, with no minus sign" with scenarios {
+  with_tool(() => {
+    write_file("shore.asc", "{header}-0.2 -0.2 -0.2\n-0.2 -0.2 -0.2\n")
+    expect run_command("shore.asc --speed 5 --from 250").stdout.contains("from 0 to 0 m high")
+  })
+}
+
 test "a forecast that's out of range is refused" with scenarios {
   forecast = each(
     "--speed -1 --from 0",

@@ -40,7 +40,7 @@ fn summary(ground: Terrain, forecast: Forecast, drifts: Grid<Drift>, threshold: 
   strongest = speeds.max() else panic("a grid has a cell")
   """
     Forecast  {forecast.speed} m/s from {forecast.from}°, in {forecast.stability.name.replace("_", " ")} air
-    Ground    {drifts.columns} by {drifts.rows} cells of {ground.cell_size} m, from {ground.lowest().to_fixed(0)} to {ground.highest().to_fixed(0)} m high
+    Ground    {drifts.columns} by {drifts.rows} cells of {ground.cell_size} m, from {ground.lowest().round_to(0)} to {ground.highest().round_to(0)} m high
     Wind      {weakest.to_fixed(1)} to {strongest.to_fixed(1)} m/s, at {wind.reading_height} m above the ground
     Drifting  on {share(drifts.cells, cell => cell.speed >= threshold)} of the ground, where the wind reaches {threshold} m/s
 

@@ -3,8 +3,19 @@
 ## Open questions
 - **Should an outline with no area always have every cell that it runs through?** It keeps its old
   answer, as the owner asked. But if it runs at a slant exactly through cells' centers, rounding can put
-  a few of those "inside", and it's then judged by those alone, which can make it `unchanged`. To mend
-  that, `footprint.of` would call `outline.cells_along` in place of `outline.sampled_cells`.
+  a few of those "inside", and it's then judged by those alone. On the example mountain, in 5 m/s from
+  270°, `720,1260 960,1180 1350,1050` is `unchanged`, though the line crosses scoured ground in 8.4 m/s.
+  To mend that, `footprint.of` would call `outline.cells_along` in place of `outline.sampled_cells`.
+- **May the winds in the couloir ticket's cases change?** The model's lid and open sides still weaken the
+  strongest wind by a few percent, and most on a small grid. The top wind of those cases is 17.7 m/s, and
+  would be about 18.4 with no such effect. Changing the 4 in `mesh.clearance` to 8 removes most of it, and
+  gives 18.2. It stays at 4 so that those cases keep their answers.
+- **Should a lone, deep pit be refused as a gap?** A gap that's filled with 0, and not declared, is read
+  as ground. So is a last height that's cut short, as 18 for 1800.3. One such 0 on the example mountain
+  raises East Bowl's top wind by a third. Only the summary's lowest height shows it. The alternative is to
+  refuse a cell that's far below all its neighbors, or a file with no final line end.
+- **Should a very short span of a lift be ignored?** Each span counts, so a stray point 1 mm to the side
+  makes a span across the line. That took one lift's crosswind from 0.1 to 3.8 m/s. It can only overstate.
 
 ## Rules that must always hold
 1. Air never passes through a face marked as ground.
@@ -22,6 +33,7 @@
 - A vertical change to the wind counts 0.5, 1, 4 or 16 times a horizontal one, from unstable air to
   very stable.
 - Beyond the grid, the ground carries on at the heights of its edge, so results near an edge are rougher.
+  Snow is taken to arrive there with a full load, so the windward edge's own cells hardly change.
 - Every wind is read 10 m above the ground, even where a lift's cable hangs higher. Drifting uses the
   whole wind, including its climb along a slope. A crosswind is horizontal.
 - Between the cells' centers, a lift's wind is a blend of the four around it.

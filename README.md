@@ -73,9 +73,10 @@ loose snow, and haven't been checked against measurements: use them to compare s
   `NODATA_value`. Reading the corner and the cell size, refusing uneven rows, and that a good file is
   accepted, are only tested.
 - **Crosswinds.** No point of a lift has a crosswind more than 0.01 m/s above the reported one, and some
-  point has that one. The 0.01 is room for rounding, and the proof covers grids of up to 100,000 cells a
-  side and winds of up to 1000 m/s. Placing the lift on the grid, its direction, and the crosswind's side
-  and distance are only tested.
+  point has that one. That's for the wind 10 m above the ground, blended between the cells' centers. The
+  0.01 is room for rounding, and the proof covers grids of up to 100,000 cells a side and winds of up to
+  1000 m/s. Placing the lift on the grid, its direction, and the crosswind's side and distance are only
+  tested.
 
 The proofs stop at the numbers and labels. Printing them is only tested.
 
@@ -87,7 +88,7 @@ The proofs stop at the numbers and labels. Printing them is only tested.
 
 **Only tested**
 - That those equations give the smallest change, against a separate model built from the cells' shapes,
-  on grids of up to a thousand heights.
+  on grids of up to a thousand heights. The model shares the solver's cells, and so its lid and sides.
 - Turning the flows into the wind at 10 m. It's within 1% of the forecast speed of the exact solutions
   for a long ridge and for round hills, with the wind at a slant to the grid, in each stability, and on
   slopes of up to 35° in neutral air. Those hills are smooth, and at least 20 cells across. Rougher

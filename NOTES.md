@@ -33,7 +33,7 @@
 - A vertical change to the wind counts 0.5, 1, 4 or 16 times a horizontal one, from unstable air to
   very stable.
 - Beyond the grid, the ground carries on at the heights of its edge, so results near an edge are rougher.
-  Snow is taken to arrive there with a full load, so the windward edge's own cells hardly change.
+  Snow is taken to arrive there with a full load, which can hide drifting in the windward edge's cells.
 - Every wind is read 10 m above the ground, even where a lift's cable hangs higher. Drifting uses the
   whole wind, including its climb along a slope. A crosswind is horizontal.
 - Between the cells' centers, a lift's wind is a blend of the four around it.

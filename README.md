@@ -94,7 +94,7 @@ The proofs stop at the numbers and labels. Printing them is only tested.
   slopes of up to 35° in neutral air. Those hills are smooth, and at least 20 cells across. Rougher
   ground has no exact solution to compare with.
 - That cropping the grid closer, where the ground beyond is level with its edge, changes the wind by less
-  than 5% of the forecast speed, on smooth mountainsides.
+  than 5% of the forecast speed, on smooth mountainsides. On a tiny, rough grid it can be more.
 - A slope's row in the table, against a separate model of the ground inside its outline.
 - That drifting only moves snow, and never takes it from a calm cell.
 - The places file, the maps, the printed tables and the exit codes.

@@ -174,6 +174,62 @@ test "a gap that's marked -999 is refused, though the header doesn't say so" wit
   })
 }
 
+// A row of 30 m cells across a ridge, whose crest is 165 m from its west edge.
+const ridge_row = "2000 2010 2030 2055 2080 2100 2080 2055 2035 2020 2010 2005 2000 2000\n"
+
+// Runs a westerly of 5 m/s over a grid that has a line for each row.
+fn run_on(rows: Str, cell_size: Int) -> CommandResult {
+  size = "ncols {rows.lines()[0].words().count()}\nnrows {rows.lines().size}"
+  write_file("ground.asc", "{size}\nxllcorner 0\nyllcorner 0\ncellsize {cell_size}\n{rows}")
+  run_command("ground.asc --speed 5 --from 270 --no-maps")
+}
+
+fn seems_missing(pair: Str) -> CommandResult {
+  failed(1, "ground.asc: a height seems to be missing: {pair}")
+}
+
+test "a gap that's filled with 0 is refused, and so is a last height that's cut short"
+    with scenarios {
+  with_tool(() => {
+    expect run_on("{ridge_row}{ridge_row.replace("2035", "0")}{ridge_row}", 30)
+      == seems_missing("row 2, column 8 has 2055, but row 2, column 9 has 0")
+    expect run_on("{ridge_row}{ridge_row.trim_suffix("00\n")}", 30)
+      == seems_missing("row 2, column 13 has 2000, but row 2, column 14 has 20")
+  })
+}
+
+test "a step of 500 m down to the sea is ground, but no more than that" with scenarios {
+  with_tool(() => {
+    expect run_on("500 500 500\n500 501 500\n0 0 0\n", 30)
+      == seems_missing("row 2, column 2 has 501, but row 3, column 2 has 0")
+    expect run_on("500 500 500\n500 500 500\n0 0 0\n", 30) == CommandResult {
+      stdout: """
+        Forecast  5 m/s from 270°, in neutral air
+        Ground    3 by 3 cells of 30 m, from 0 to 500 m high
+        Wind      5.0 to 5.0 m/s, at 10 m above the ground
+        Drifting  on 100% of the ground, where the wind reaches 5 m/s
+
+        """,
+    }
+  })
+}
+
+test "on wide cells, a step of five cell widths is ground, but no more than that" with scenarios {
+  with_tool(() => {
+    expect run_on("1000 2000 3001\n", 200)
+      == seems_missing("row 1, column 2 has 2000, but row 1, column 3 has 3001")
+    expect run_on("1000 2000 3000\n", 200) == CommandResult {
+      stdout: """
+        Forecast  5 m/s from 270°, in neutral air
+        Ground    3 by 1 cells of 200 m, from 1000 to 3000 m high
+        Wind      3.0 to 7.6 m/s, at 10 m above the ground
+        Drifting  on 33% of the ground, where the wind reaches 5 m/s
+
+        """,
+    }
+  })
+}
+
 test "ground that can't be solved is refused, with no report" with scenarios {
   with_tool(() => {
     heights = "0 9000 0 9000 0 9000 0 9000 0"
@@ -233,10 +289,9 @@ test "the maps come before the tables, on any grid and at any width" with scenar
   })
 }
 
-// Checks the table of slopes on a ridge of 30 m cells, whose crest is 165 m from its west edge.
+// Checks the table of slopes on two rows of the ridge.
 fn expect_slopes(places: Str, speed: Int, expected: Str, corner: Str = "xllcorner 0 yllcorner 0") {
-  heights = "2000 2010 2030 2055 2080 2100 2080 2055 2035 2020 2010 2005 2000 2000\n"
-  write_file("ridge.asc", "ncols 14 nrows 2 {corner} cellsize 30\n{heights.repeat(2)}")
+  write_file("ridge.asc", "ncols 14 nrows 2 {corner} cellsize 30\n{ridge_row.repeat(2)}")
   write_file("places", places)
   (winds, drifting) = if speed == 5 { ("3.2 to 8.9", 36) } else { ("6.3 to 17.7", 100) }
   expect run_command("ridge.asc places --speed {speed} --from 270 --no-maps") == CommandResult {

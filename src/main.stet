@@ -9,6 +9,9 @@ import ./places { Places }
 import ./report
 import ./terrain { Terrain }
 
+// No report comes from a grid with a step that gives away a missing height.
+claim before report.write(ground, _, _, _, _) { terrain.has_no_sheer_step(ground) }
+
 // Shows how a forecast wind flows over a ski mountain.
 data Options {
   grid: cli.File,  // the heights, as an Esri ASCII grid in meters

@@ -162,6 +162,20 @@ fn check_rows(text: Str, columns: Size, rows: Size) {
   }
 }
 
+// Two cells that share a side differ by at most 500 m, or else by at most five cell widths. The
+// 1e-11 m is room for rounding, since 512.2 - 12.2 comes to a little more than 500.
+pub spec fn has_no_sheer_step(ground: Terrain) -> Bool {
+  heights = ground.heights
+  limit = max(500.0, 5.0 * ground.cell_size) + 1e-11
+  every row in 0..heights.rows {
+    every column in 0..heights.columns {
+      here = heights.at(column, row)
+      (column == 0 or (heights.at(column - 1, row) - here).abs() <= limit)
+        and (row == heights.rows - 1 or (heights.at(column, row + 1) - here).abs() <= limit)
+    }
+  }
+}
+
 pub fn parse(file: Str) -> Terrain {
   spec all = file.trim_prefix("\u{feff}").words().list()
 
@@ -195,6 +209,8 @@ pub fn parse(file: Str) -> Terrain {
       }
     }
   }
+
+  claim if succeeds { has_no_sheer_step(result) }
 
   text = file.trim_prefix("\u{feff}")
   words = text.words().list()

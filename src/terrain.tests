@@ -72,6 +72,46 @@ test "the gap marker may be anywhere in the header, and only its own number is a
     == [-100.0, -500.0, 9000.0, 0.0, 99.0, -98.9]
 }
 
+// These are in millimeters, so that the files can be written with no rounding.
+type Base = Int where -499_000 <= it <= 999_000
+type Width = Int where 100 <= it <= 800_000
+type Nudge = Int where -1 <= it <= 1
+type Rung = Int where 0 <= it <= 2
+type Few = Int where 1 <= it <= 3
+
+// Each height is within a millimeter of a ladder, whose rungs are the greatest step apart.
+test "a grid is refused just if it has too great a step, and the message names one" (
+  base: Base,
+  width: Width,
+  columns: Few,
+  rows: Few,
+  ladder: [(Rung, Nudge?); 9],
+) {
+  cell_size = each(width, width / 8 + 100)
+  heights = ladder[..columns * rows].map(
+    ((rung, nudge)) => base + rung * max(500_000, 5 * cell_size) + (nudge else 0)
+  )
+  words = heights.map(height => "{height}e-3")
+  entries = List.filled_by(words.size, at => {
+    "row {at / columns + 1}, column {at % columns + 1} has {words[at]}"
+  })
+
+  var messages = List<Text>()
+  for a in 0..heights.size {
+    for b in a..heights.size {
+      apart = (a / columns - b / columns).abs() + (a % columns - b % columns).abs()
+      step = (heights[a] - heights[b]).abs()
+      if apart == 1 and step > 500_000 and step > 5 * cell_size {
+        messages.push("a height seems to be missing: {entries[a]}, but {entries[b]}")
+      }
+    }
+  }
+
+  size = "ncols {columns} nrows {rows} cellsize {cell_size}e-3"
+  outcome = refusal("{size} xllcorner 0 yllcorner 0\n{words.join(" ")}")
+  if messages.is_empty() { expect outcome == "accepted" } else { expect messages.has(outcome) }
+}
+
 test "too few or too many heights are refused" {
   expect refusal(header) == "expected 2 rows of 3 heights, but found 0 in all"
   expect refusal("{header}1 2 3 4 5") == "expected 2 rows of 3 heights, but found 5 in all"

@@ -10,10 +10,6 @@
   strongest wind by a few percent, and most on a small grid. The top wind of those cases is 17.7 m/s, and
   would be about 18.4 with no such effect. Changing the 4 in `mesh.clearance` to 8 removes most of it, and
   gives 18.2. It stays at 4 so that those cases keep their answers.
-- **Should a lone, deep pit be refused as a gap?** A gap that's filled with 0, and not declared, is read
-  as ground. So is a last height that's cut short, as 18 for 1800.3. One such 0 on the example mountain
-  raises East Bowl's top wind by a third. Only the summary's lowest height shows it. The alternative is to
-  refuse a cell that's far below all its neighbors, or a file with no final line end.
 - **Should a very short span of a lift be ignored?** Each span counts, so a stray point 1 mm to the side
   makes a span across the line. That took one lift's crosswind from 0.1 to 3.8 m/s. It can only overstate.
 
@@ -25,7 +21,8 @@
 5. A slope is unchanged when the wind nowhere on it reaches the drifting threshold, even if snow
    blows onto it from elsewhere.
 6. No point of a lift has a stronger crosswind than the one that's reported.
-7. A grid with a missing height is refused.
+7. No report comes from a grid with a missing height. That includes two cells that share a side and
+   differ by more than 500 m, and also by more than five cell widths.
 8. A slope's top wind and deepest gain are at least those of any area inside it.
 
 ## Other rules
@@ -41,11 +38,13 @@
 - Blown snow takes about 50 m to be picked up or to settle, and drifts weigh 300 kg/m³.
 - A height is missing if it's the header's `NODATA_value`, isn't a number, or is outside -500 to
   9000 m, as the usual gap markers are.
+- Steps are looked at last, so a grid's other faults are reported first. The message names the first
+  step in the file, and quotes its heights as they're written. The limit allows 1e-11 m for rounding.
 - A line of either file may end with LF, CR LF or a bare CR.
 - A grid's rows may wrap over lines. But if it has as many lines as rows, each must have `ncols` heights.
 - Cells are from 0.1 m to 100 km wide, which refuses a grid in degrees. Speeds are from 0 to 200 m/s.
-- Ground that's too jagged to solve, such as kilometer-high spikes on meter-wide cells, is refused.
-  So is any for which the solved wind doesn't conserve air, with a message that says so.
+- Ground that's too jagged to solve, such as 500 m spikes on 10 cm cells in very stable air, is
+  refused. So is any for which the solved wind doesn't conserve air, with a message that says so.
 - Coordinates are trusted to about 15 digits, which is 10 nanometers in UTM. An outline that reaches
   less far than that into a cell only touches it, and a share that's that near to four fifths, or to
   half a percent, counts as reaching it.

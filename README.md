@@ -29,6 +29,11 @@ The report ends like this:
 - **`--threshold`** is the wind at which snow starts to drift. The default, 5 m/s, suits fresh, dry snow.
 - **`--width`** sets the maps' width, and **`--no-maps`** leaves them out.
 
+A grid with a missing height is refused. Gaps are often filled with 0 and not declared, so a height also
+counts as missing if two cells that share a side differ by more than 500 m, and by more than five cell
+widths. That means that **a true cliff of that size is refused, and an undeclared gap with a smaller step
+goes unnoticed.** Sea at 0 m is ground.
+
 It exits with 1 if a file is refused, 2 for a wrong option or a file that can't be read, and 3 if the
 report couldn't be written. On four cores, 200 by 200 heights take under a second, and a million take
 about 10 seconds and 1.1 GB.
@@ -70,8 +75,9 @@ loose snow, and haven't been checked against measurements: use them to compare s
   any slope whose cells it has. That it has all the cells of an area inside it is only tested.
 - **Heights.** A grid that's accepted has as many heights as its `ncols` and `nrows` say, and each cell
   has the number from its own place in the file. Each is from -500 to 9000, and none is the header's
-  `NODATA_value`. Reading the corner and the cell size, refusing uneven rows, and that a good file is
-  accepted, are only tested.
+  `NODATA_value`. No report is written for a grid with a step over the limit above, give or take 1e-11 m
+  for rounding, and the check of the steps refuses no other grid. Reading the corner and the cell size,
+  refusing uneven rows, the messages, and that a good file is accepted, are only tested.
 - **Crosswinds.** No point of a lift has a crosswind more than 0.01 m/s above the reported one, and some
   point has that one. That's for the wind 10 m above the ground, blended between the cells' centers. The
   0.01 is room for rounding, and the proof covers grids of up to 100,000 cells a side and winds of up to

@@ -232,10 +232,11 @@ test "on wide cells, a step of five cell widths is ground, but no more than that
 
 test "ground that can't be solved is refused, with no report" with scenarios {
   with_tool(() => {
-    heights = "0 9000 0 9000 0 9000 0 9000 0"
-    write_file("spikes.asc", "ncols 3 nrows 3 xllcorner 0 yllcorner 0 cellsize 0.1\n{heights}")
+    heights = "0 500 0 500 500 0 500 0 ".repeat(2)
+    write_file("spikes.asc", "ncols 4 nrows 4 xllcorner 0 yllcorner 0 cellsize 0.1\n{heights}")
     problem = "the wind couldn't be solved, since the ground is too jagged for its cell size"
-    expect run_command("spikes.asc --speed 8 --from 250") == failed(1, "spikes.asc: {problem}")
+    expect run_command("spikes.asc --speed 8 --from 250 --stability very-stable")
+      == failed(1, "spikes.asc: {problem}")
   })
 }
 

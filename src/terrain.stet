@@ -17,10 +17,18 @@ pub data Point { x: Coordinate, y: Coordinate }
 // Each height is at the center of a square cell. `corner` is the grid's southwest corner.
 pub data Terrain { corner: Point, cell_size: CellSize, heights: Grid<Height> }
 
-// Rows and columns are counted from 1, in the file's order.
+// A height as the file has it. Here and in a GridError, rows and columns are counted from 1, in the
+// file's order.
+pub data Entry { row: Int, column: Int, word: Text }
+
+pub Entry is Shown {
+  fn text(self) -> Text { "row {@row}, column {@column} has {@word}" }
+}
+
 pub type GridError =
   | bad_header(Text)
   | missing_height(row: Int, column: Int, word: Text)
+  | sheer_step(Entry, Entry)
   | uneven_row(row: Int, columns: Int, found: Int)
   | wrong_count(columns: Int, rows: Int, found: Int)
 
@@ -30,6 +38,7 @@ pub GridError is Shown {
       :bad_header(problem) => problem
       :missing_height(row, column, word) =>
         "the height in row {row}, column {column} is missing: found {word}"
+      :sheer_step(first, second) => "a height seems to be missing: {first}, but {second}"
       :uneven_row(row, columns, found) =>
         "row {row} has {found.with_noun("height", "heights")}, but ncols is {columns}"
       :wrong_count(columns, rows, found) => "expected {rows.with_noun("row", "rows")} of {columns.with_noun("height", "heights")}, but found {found} in all"
@@ -162,16 +171,56 @@ fn check_rows(text: Str, columns: Size, rows: Size) {
   }
 }
 
-// Two cells that share a side differ by at most 500 m, or else by at most five cell widths. The
-// 1e-11 m is room for rounding, since 512.2 - 12.2 comes to a little more than 500.
-pub spec fn has_no_sheer_step(ground: Terrain) -> Bool {
+// A cell differs from those to its west and north by at most 500 m, or else by at most five cell
+// widths. The 1e-11 m is room for rounding, since 512.2 - 12.2 comes to a little more than 500.
+spec fn meets_its_neighbors(ground: Terrain, column: Int, row: Int) -> Bool {
   heights = ground.heights
   limit = max(500.0, 5.0 * ground.cell_size) + 1e-11
-  every row in 0..heights.rows {
-    every column in 0..heights.columns {
-      here = heights.at(column, row)
-      (column == 0 or (heights.at(column - 1, row) - here).abs() <= limit)
-        and (row == heights.rows - 1 or (heights.at(column, row + 1) - here).abs() <= limit)
+  heights.has(column, row)
+    and (column == 0 or (heights.at(column - 1, row) - heights.at(column, row)).abs() <= limit)
+    and (row == heights.rows - 1
+      or (heights.at(column, row + 1) - heights.at(column, row)).abs() <= limit)
+}
+
+pub spec fn has_no_sheer_step(ground: Terrain) -> Bool {
+  every row in 0..ground.heights.rows {
+    every column in 0..ground.heights.columns { meets_its_neighbors(ground, column, row) }
+  }
+}
+
+// Returns the entry of a cell. `words` has the heights in the file's order.
+fn Terrain.entry(self, words: [Str], column: Int, row: Int) -> Entry {
+  from_north = @heights.rows - 1 - row
+  Entry {
+    row: from_north + 1,
+    column: column + 1,
+    word: words[from_north * @heights.columns + column],
+  }
+}
+
+// A gap that's filled with a likely height, such as 0, only shows by the step beside it.
+fn Terrain.check_steps(self, words: [Str]) {
+  claim succeeds == has_no_sheer_step(self)
+
+  limit = max(500.0, 5.0 * @cell_size) + 1e-11
+  for row in reverse 0..@heights.rows {
+    invariant every y in row..@heights.rows {
+      every x in 0..@heights.columns { meets_its_neighbors(self, x, y) }
+    }
+
+    for column in 0..@heights.columns {
+      invariant every x in 0..column { meets_its_neighbors(self, x, row) }
+
+      here = @heights.at(column, row)
+      if column > 0 and (@heights.at(column - 1, row) - here).abs() > limit {
+        prove not meets_its_neighbors(self, column, row)
+        fail GridError.sheer_step(@entry(words, column - 1, row), @entry(words, column, row))
+      }
+
+      if row < @heights.rows - 1 and (@heights.at(column, row + 1) - here).abs() > limit {
+        prove not meets_its_neighbors(self, column, row)
+        fail GridError.sheer_step(@entry(words, column, row + 1), @entry(words, column, row))
+      }
     }
   }
 }
@@ -226,7 +275,9 @@ pub fn parse(file: Str) -> Terrain {
   listed = read_heights(words[header_size..], columns, rows, header.gap_marker())
   heights =
     grid.filled_by(columns, rows, (column, row) => listed[(rows - 1 - row) * columns + column])
-  Terrain { corner, cell_size, heights }
+  ground = Terrain { corner, cell_size, heights }
+  ground.check_steps(words[header_size..])
+  ground
 }
 
 pub fn Terrain.lowest(self) -> F64 { @heights.cells.min() else panic("a grid has a cell") }

@@ -1,5 +1,8 @@
 const header = "ncols 3\nnrows 2\nxllcorner 100\nyllcorner 200\ncellsize 10\n"
 
+// These cells are so wide that no step between two heights is too great.
+const wide_header = header.replace("cellsize 10", "cellsize 2000")
+
 fn refusal(text: Str) -> Text {
   _ = parse(text) catch e { return e.text() }
   "accepted"
@@ -58,12 +61,12 @@ test "every usual gap marker is refused, whatever the header says, and all dry l
   }
 
   // These run from the shore of the Dead Sea to the top of Everest.
-  expect parse("{header}{declared}\n-440 -99 0 999 999.9 8849").heights.cells
+  expect parse("{wide_header}{declared}\n-440 -99 0 999 999.9 8849").heights.cells
     == [999.0, 999.9, 8849.0, -440.0, -99.0, 0.0]
 }
 
 test "the gap marker may be anywhere in the header, and only its own number is a gap" {
-  var lines = header.lines().map(line => "{line}")
+  var lines = wide_header.lines().map(line => "{line}")
   lines.insert(each(0..=5), each("NODATA_value -99", "nodata_VALUE -9.9e1"))
   marked = lines.join("\n")
   expect refusal("{marked}\n1 2 3\n4 -99.00 6")
@@ -110,6 +113,21 @@ test "a grid is refused just if it has too great a step, and the message names o
   size = "ncols {columns} nrows {rows} cellsize {cell_size}e-3"
   outcome = refusal("{size} xllcorner 0 yllcorner 0\n{words.join(" ")}")
   if messages.is_empty() { expect outcome == "accepted" } else { expect messages.has(outcome) }
+}
+
+test "a step of exactly the limit is ground, though rounding makes it a little more" {
+  for (cell_size, low, high) in [("10", "12.2", "512.2"), ("100.1", "1547.8", "2048.3")] {
+    start = "ncols 2 nrows 1 xllcorner 0 yllcorner 0 cellsize {cell_size}\n{low}"
+    expect refusal("{start} {high}") == "accepted"
+    expect parse("{start} {high}000000001") fails :sheer_step(_, _)
+  }
+}
+
+test "any other fault in a grid is reported before a step" {
+  expect refusal("{header}2000 0 2000\n2000 2000 -9999")
+    == "the height in row 2, column 3 is missing: found -9999"
+  expect refusal("{header}2000 0 2000\n2000 2000") == "row 2 has 2 heights, but ncols is 3"
+  expect refusal("{header}2000 0 2000 2000") == "expected 2 rows of 3 heights, but found 4 in all"
 }
 
 test "too few or too many heights are refused" {

@@ -208,3 +208,9 @@ test "a 300 m wall on meter-wide cells is solved" {
   winds = near_ground(Terrain { ..wall, cell_size: 1.0 }, westerly(:very_stable))
   expect winds.cells.any(wind => wind.length() > 15.0)
 }
+
+test "9 km spikes on 10 cm cells can't be solved, and give no wind" {
+  spikes = samples.shaped(3, 3, (x, y) => if (x + y).abs() == 10.0 { 9000.0 } else { 0.0 })
+  forecast = Forecast { speed: 8.0, from: 250.0, stability: :neutral }
+  expect near_ground(Terrain { ..spikes, cell_size: 0.1 }, forecast) fails :unsettled
+}

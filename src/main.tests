@@ -290,15 +290,21 @@ test "the maps come before the tables, on any grid and at any width" with scenar
   })
 }
 
-// Checks the table of slopes on two rows of the ridge.
-fn expect_slopes(places: Str, speed: Int, expected: Str, corner: Str = "xllcorner 0 yllcorner 0") {
-  write_file("ridge.asc", "ncols 14 nrows 2 {corner} cellsize 30\n{ridge_row.repeat(2)}")
+// Checks the table of slopes on some rows of the ridge.
+fn expect_slopes(
+  places: Str,
+  speed: Int,
+  expected: Str,
+  corner: Str = "xllcorner 0 yllcorner 0",
+  rows: Size = 2,
+) {
+  write_file("ridge.asc", "ncols 14 nrows {rows} {corner} cellsize 30\n{ridge_row.repeat(rows)}")
   write_file("places", places)
   (winds, drifting) = if speed == 5 { ("3.2 to 8.9", 36) } else { ("6.3 to 17.7", 100) }
   expect run_command("ridge.asc places --speed {speed} --from 270 --no-maps") == CommandResult {
     stdout: """
       Forecast  {speed} m/s from 270°, in neutral air
-      Ground    14 by 2 cells of 30 m, from 2000 to 2100 m high
+      Ground    14 by {rows} cells of 30 m, from 2000 to 2100 m high
       Wind      {winds} m/s, at 10 m above the ground
       Drifting  on {drifting}% of the ground, where the wind reaches 5 m/s
 
@@ -394,6 +400,36 @@ test "an outline with no area has the cells that it runs through, and a speck ha
     S2 Speck  loading  11.4 m/s      0%     100%   29.9 cm/day
     """
   with_tool(() => expect_slopes(places, 10, expected))
+}
+
+test "a line has all the ground that it runs over, however it's drawn" with scenarios {
+  places = """
+    slope Traverse: 5,140 33,126 195,45
+    slope Same line: 195,45 105,90 5,140
+    slope Corner to corner: 120,0 150,30 180,60
+    slope Clipped: 100,69 110,79 131,100
+    slope Border: 210,70 210,80 210,100
+    """
+  expected = """
+    Slope                Label    Top wind  Losing  Gaining  Deepest gain
+    S1 Traverse          scoured   8.9 m/s     30%       0%             -
+    S2 Same line         scoured   8.9 m/s     30%       0%             -
+    S3 Corner to corner  scoured   8.9 m/s    100%       0%             -
+    S4 Clipped           scoured   8.1 m/s     67%       0%             -
+    S5 Border            loading   5.7 m/s      0%     100%    2.8 cm/day
+    """
+  with_tool(() => expect_slopes(places, 5, expected, rows: 6))
+}
+
+const example_mountain: [u8] = embed "../example/mountain.asc"
+
+test "a traverse of the example mountain is scoured" with scenarios {
+  with_tool(() => {
+    write_file("mountain.asc", example_mountain)
+    write_file("places", "slope Traverse: 720,1260 960,1180 1350,1050")
+    expect run_command("mountain.asc places --speed 5 --from 270").stdout
+      .contains("S1 Traverse  scoured   7.9 m/s     23%")
+  })
 }
 
 test "a share that ties is rounded up, and four fifths is enough, wherever the grid is"

@@ -1,3 +1,4 @@
+import ./places
 import ./samples
 import ./terrain { Point }
 
@@ -61,4 +62,100 @@ test "an outline along the cells' edges has exactly the cells whose centers it h
   slope = Place { name: "Steps", points }
   expect of(slope, ground)
     == outline.sampled_cells(slope, ground).map(cell => Part { cell, area: whole })
+}
+
+// A spot on a grid of 4 by 4 cells, in whole micrometers from its southwest corner. So a file can
+// have it with no rounding, and the model below is exact.
+type Spot = (Int, Int)
+
+// A grid's corner and a sixth of its cell, in micrometers.
+table Site | west: Int            | south: Int          | sixth: Int {
+  origin   | 0                    | 0                   | 5_000_000
+  utm      | 431_000_370_000      | 4_493_000_110_000   | 5_000_000
+  uneven   | 524_270_370_000      | 4_194_290_110_000   | 413_000
+  fine     | -7_700_000           | 300_000             | 50_000
+  far      | -536_870_920_300_000 | 536_870_900_700_000 | 1_700_000
+}
+
+// Returns the parts of a slope, which is read from a file as a user's would be.
+fn parts_at(site: Site, spots: [Spot]) -> List<Part> {
+  ground = terrain.parse("""
+    ncols 4 nrows 4 xllcorner {site.west}e-6 yllcorner {site.south}e-6 cellsize {6 * site.sixth}e-6
+    {"5 ".repeat(16)}
+    """)
+
+  points = spots.map(((x, y)) => "{site.west + x}e-6,{site.south + y}e-6")
+  of(places.parse("slope Line: {points.join(" ")}", ground).slopes[0], ground)
+}
+
+// Returns true if a leg's span along one axis takes in some of a column, or of a row.
+fn spans(from: Int, to: Int, index: Int, size: Int) -> Bool {
+  if from == to { return index == min(from / size, 3) }
+  min(from, to) < (index + 1) * size and max(from, to) > index * size
+}
+
+// A slanted leg also has to pass between two of the cell's corners.
+fn runs_in(cell: Cell, from: Spot, to: Spot, size: Int) -> Bool {
+  (east, north) = (to.0 - from.0, to.1 - from.1)
+  sides = List.filled_by(4, at => {
+    (x, y) = ((cell.column + at % 2) * size, (cell.row + at / 2) * size)
+    (east * (y - from.1) - north * (x - from.0)).sign()
+  })
+
+  from != to
+    and spans(from.0, to.0, cell.column, size)
+    and spans(from.1, to.1, cell.row, size)
+    and (east == 0 or north == 0 or (sides.has(1) and sides.has(-1)))
+}
+
+type Sixth = Int where 0 <= it <= 24
+type Nudge = Int where -1 <= it <= 1
+
+// Each step is a sixth, a half or a whole of a cell, so that lines often meet centers and corners.
+table Stride | sixths: Int {
+  sixth      | 1
+  half       | 3
+  cell       | 6
+}
+
+// The outline goes from its start to a bend and an end, and comes back the same way. It has more
+// points at some eighths of each leg, and the bend may be a millimeter off the lattice.
+test "a line has just the cells that it runs in, whichever points it's drawn with" (
+  turns: [(Sixth, Sixth); 3],
+  stride: Stride,
+  nudge: (Nudge, Nudge)?,
+  stops: [[Bool; 7]; 4],
+  first: u8,
+) {
+  site = each(Site.all)
+  size = 6 * site.sixth
+  step = stride.sixths * site.sixth
+  [start, turn, end] = turns.map(((x, y)) => (x / stride.sixths * step, y / stride.sixths * step))
+    else panic("there are three")
+  (east, north) = nudge else (0, 0)
+  bend = ((turn.0 + 1000 * east).clamp(0, 4 * size), (turn.1 + 1000 * north).clamp(0, 4 * size))
+  if start == bend and bend == end { return }
+
+  var spots = List<Spot>()
+  for leg, (from, to) in [(start, bend), (bend, end), (end, bend), (bend, start)] {
+    for at in 0..8 {
+      if at == 0 or stops[leg][at - 1] {
+        spots.push((from.0 + (to.0 - from.0) / 8 * at, from.1 + (to.1 - from.1) / 8 * at))
+      }
+    }
+  }
+
+  // It may start at any of its points, and may end there too.
+  cut = first % spots.size
+  expected = List
+    .filled_by(16, at => Cell { column: at % 4, row: at / 4 })
+    .filter(cell => runs_in(cell, start, bend, size) or runs_in(cell, bend, end, size))
+    .map(cell => Part { cell, area: whole })
+  open = spots[cut..] + spots[..cut]
+  for drawn in [copy open, open + [open[0]]] {
+    var distinct = copy drawn
+    distinct.dedup()
+    if distinct.size < 3 { continue }  // The places file refuses it.
+    expect parts_at(site, drawn).sorted_by(part => (part.cell.row, part.cell.column)) == expected
+  }
 }

@@ -1,11 +1,6 @@
 # Notes
 
 ## Open questions
-- **Should an outline with no area always have every cell that it runs through?** It keeps its old
-  answer, as the owner asked. But if it runs at a slant exactly through cells' centers, rounding can put
-  a few of those "inside", and it's then judged by those alone. On the example mountain, in 5 m/s from
-  270°, `720,1260 960,1180 1350,1050` is `unchanged`, though the line crosses scoured ground in 8.4 m/s.
-  To mend that, `footprint.of` would call `outline.cells_along` in place of `outline.sampled_cells`.
 - **May the winds in the couloir ticket's cases change?** The model's lid and open sides still weaken the
   strongest wind by a few percent, and most on a small grid. The top wind of those cases is 17.7 m/s, and
   would be about 18.4 with no such effect. Changing the 4 in `mesh.clearance` to 8 removes most of it, and
@@ -24,6 +19,8 @@
 7. No report comes from a grid with a missing height. That includes two cells that share a side and
    differ by more than 500 m, and also by more than five cell widths.
 8. A slope's top wind and deepest gain are at least those of any area inside it.
+9. A line's row in the table depends only on the ground that it runs over, and not on which points were
+   used to draw it.
 
 ## Other rules
 - Before it's changed, the forecast wind is the same at every height. Level ground leaves it as it is.
@@ -48,7 +45,8 @@
 - Coordinates are trusted to about 15 digits, which is 10 nanometers in UTM. An outline that reaches
   less far than that into a cell only touches it, and a share that's that near to four fifths, or to
   half a percent, counts as reaching it.
-- An outline that encloses no area has the cells that it runs through, and each counts the same.
+- A line that's that near to a corner or a border is on it. An outline that's smaller than that all over
+  has the one cell that it's in.
 - Slopes may overlap.
 - On a map, a slope's key is amid the cells whose centers it holds, or else those that its outline runs
   through. A lift's is halfway along it. If another key is there, it moves to the nearest of those cells

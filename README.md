@@ -42,6 +42,10 @@ about 10 seconds and 1.1 GB.
 A slope has every cell of which its outline encloses some area, but not one that it only touches. The
 outline may run either way round. If it crosses itself, ground that it goes around twice is outside.
 
+An outline that encloses no area, such as a line, has every cell in which it runs for some length,
+however short, but not one that it only touches at a point. Each counts once, and all count the same.
+Along a border it has the cells to the east or north, and along the grid's edge, those beside it.
+
 A cell is *losing* or *gaining* if its snow changes by at least 0.5 cm a day. Top wind, Deepest gain
 and the threshold look at all of a slope's cells. Losing, Gaining and the four fifths below go by area,
 so each cell counts by how much of the slope lies in it.
@@ -102,5 +106,6 @@ The proofs stop at the numbers and labels. Printing them is only tested.
 - That cropping the grid closer, where the ground beyond is level with its edge, changes the wind by less
   than 5% of the forecast speed, on smooth mountainsides. On a tiny, rough grid it can be more.
 - A slope's row in the table, against a separate model of the ground inside its outline.
+- A line's cells, against an exact model, whichever points it's drawn with, and in large coordinates.
 - That drifting only moves snow, and never takes it from a calm cell.
 - The places file, the maps, the printed tables and the exit codes.

@@ -4,6 +4,7 @@ import ./borders { Border }
 import ./outline { Cell }
 import ./places { Place }
 import ./terrain { Terrain }
+import ./track
 
 // Areas are whole numbers, so that they add up exactly. A cell's is this many units.
 pub const whole_cell = 1 << 60
@@ -21,7 +22,7 @@ pub const whole = Area { size: whole_cell, doubt: 0 }
 pub data Part { cell: Cell, area: Area }
 
 // Returns the slope's area in each cell of which it encloses some, a row at a time. An outline that
-// encloses nothing has the whole of each cell that it runs through, so there's always a part.
+// encloses nothing has the whole of each cell that it runs in, so there's always a part.
 pub fn of(slope: Place, ground: Terrain) -> List<Part> {
   claim result.size > 0
 
@@ -29,7 +30,7 @@ pub fn of(slope: Place, ground: Terrain) -> List<Part> {
   corners = slope.points.map(point => ground.in_cells(point) + vec2(0.5, 0.5))
   parts = enclosed(borders.around(corners), ground.blur())
   if parts.size > 0 { return parts }
-  outline.sampled_cells(slope, ground).map(cell => Part { cell, area: whole })
+  track.cells(corners, ground).map(cell => Part { cell, area: whole })
 }
 
 // What the borders in one cell add to the area of that cell, and of each one further east.

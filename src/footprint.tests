@@ -46,26 +46,59 @@ test "an outline with no area has the whole of each cell that it runs through" {
   expect measured(triangle[..] + triangle[..], origin) == [(0, 0, 1.0), (1, 0, 1.0)]
 }
 
+test "a line that clips a corner by a micrometer has that cell, in UTM too" {
+  origin = each(origins[..2])
+  expect measured([(5.0, 5.000001), (10.0, 10.000001), (15.0, 15.000001)], origin)
+    == [(0, 0, 1.0), (0, 1, 1.0), (1, 1, 1.0)]
+}
+
+test "a line that crosses a corner at a very slight slant only touches the cells beside it" {
+  expect measured([(0.0, 9.9999), (30.0, 10.00005), (40.0, 10.0001)], each(origins))
+    == [(0, 0, 1.0), (1, 0, 1.0), (2, 1, 1.0), (3, 1, 1.0)]
+}
+
+test "an outline that's too small to measure still has a cell" {
+  expect measured([(10.0, 40.0), (10.0 + 1e-14, 40.0), (10.0, 40.0 - 1e-14)]) == [(1, 3, 1.0)]
+}
+
 type Line = Int where 0 <= it <= 4
 
-test "an outline along the cells' edges has exactly the cells whose centers it holds" (
+fn all_cells() -> List<Cell> {
+  List.filled_by(16, at => Cell { column: at % 4, row: at / 4 })
+}
+
+// Returns true if an odd number of legs, which run along the cells' edges, pass west of a cell.
+fn is_inside(cell: Cell, legs: [(Spot, Spot)]) -> Bool {
+  across = legs.filter(((from, to)) => (from.1 <= cell.row) != (to.1 <= cell.row))
+  across.count(((from, _)) => from.0 <= cell.column) % 2 == 1
+}
+
+test "an outline along borders has the cells whose centers it holds, or else those it runs in" (
   turns: [(Line, Line); 4],
 ) {
   origin = each(origins)
   corner = Point { x: origin.0, y: origin.1 }
   ground = Terrain { ..samples.shaped(4, 4, (_, _) => 0.0), corner }
-  points = List.filled_by(8, at => {
-    (column, row) = (turns[(at + 1) / 2 % 4].0, turns[at / 2].1)
+  spots = List.filled_by(8, at => (Int(turns[(at + 1) / 2 % 4].0), Int(turns[at / 2].1)))
+  points = spots.map(((column, row)) => {
     Point { x: corner.x + 10.0 * F64(column), y: corner.y + 10.0 * F64(row) }
   })
 
   slope = Place { name: "Steps", points }
-  expect of(slope, ground)
-    == outline.sampled_cells(slope, ground).map(cell => Part { cell, area: whole })
+  legs = List.filled_by(8, at => (spots[at], spots[(at + 1) % 8]))
+  cells = if all_cells().any(cell => is_inside(cell, legs)) {
+    outline.sampled_cells(slope, ground)
+  } else if spots.all(spot => spot == spots[0]) {
+    [Cell { column: min(spots[0].0, 3), row: min(spots[0].1, 3) }]
+  } else {
+    all_cells().filter(cell => legs.any(((from, to)) => runs_in(cell, from, to, 1)))
+  }
+
+  expect of(slope, ground) == cells.map(cell => Part { cell, area: whole })
 }
 
-// A spot on a grid of 4 by 4 cells, in whole micrometers from its southwest corner. So a file can
-// have it with no rounding, and the model below is exact.
+// A spot on a grid of 4 by 4 cells, in whole units from its southwest corner. So a file can have it
+// with no rounding, and the model below is exact.
 type Spot = (Int, Int)
 
 // A grid's corner and a sixth of its cell, in micrometers.
@@ -77,7 +110,8 @@ table Site | west: Int            | south: Int          | sixth: Int {
   far      | -536_870_920_300_000 | 536_870_900_700_000 | 1_700_000
 }
 
-// Returns the parts of a slope, which is read from a file as a user's would be.
+// Returns the parts of a slope, which is read from text as a user's would be. Its spots are in
+// micrometers.
 fn parts_at(site: Site, spots: [Spot]) -> List<Part> {
   ground = terrain.parse("""
     ncols 4 nrows 4 xllcorner {site.west}e-6 yllcorner {site.south}e-6 cellsize {6 * site.sixth}e-6
@@ -147,8 +181,7 @@ test "a line has just the cells that it runs in, whichever points it's drawn wit
 
   // It may start at any of its points, and may end there too.
   cut = first % spots.size
-  expected = List
-    .filled_by(16, at => Cell { column: at % 4, row: at / 4 })
+  expected = all_cells()
     .filter(cell => runs_in(cell, start, bend, size) or runs_in(cell, bend, end, size))
     .map(cell => Part { cell, area: whole })
   open = spots[cut..] + spots[..cut]
@@ -156,6 +189,6 @@ test "a line has just the cells that it runs in, whichever points it's drawn wit
     var distinct = copy drawn
     distinct.dedup()
     if distinct.size < 3 { continue }  // The places file refuses it.
-    expect parts_at(site, drawn).sorted_by(part => (part.cell.row, part.cell.column)) == expected
+    expect parts_at(site, drawn) == expected
   }
 }

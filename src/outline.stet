@@ -1,5 +1,5 @@
-// Finds the cells under an outline or a line, by looking at single points. That can miss a narrow
-// part of a slope, so any slope that has an area is judged by its footprint instead.
+// Finds the cells under an outline or a line for the maps, by looking at single points. That can
+// miss a narrow part of a slope, so a slope is judged by its footprint instead.
 import vectors { Vec2 }
 import ./places { Place }
 import ./terrain { Terrain }

@@ -247,6 +247,25 @@ test "a wind that equals the threshold reaches it, in the summary too" with scen
   })
 }
 
+test "ten knots reaches a threshold of ten knots" with scenarios {
+  with_tool(() => {
+    write_file(
+      "flat.asc",
+      "ncols 2 nrows 2 xllcorner 0 yllcorner 0 cellsize 30\n{"2000 ".repeat(4)}",
+    )
+    expect run_command("flat.asc --speed 5.1444444 --from 270 --threshold 5.1444444 --no-maps")
+      == CommandResult {
+        stdout: """
+          Forecast  5.1444444 m/s from 270°, in neutral air
+          Ground    2 by 2 cells of 30 m, from 2000 to 2000 m high
+          Wind      5.1 to 5.1 m/s, at 10 m above the ground
+          Drifting  on 100% of the ground, where the wind reaches 5.1444444 m/s
+
+          """,
+      }
+  })
+}
+
 test "ground that's just below sea level is 0 m high, with no minus sign" with scenarios {
   with_tool(() => {
     write_file("shore.asc", "{header}-0.2 -0.2 -0.2\n-0.2 -0.2 -0.2\n")

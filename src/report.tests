@@ -1,5 +1,6 @@
 // Checks the tables, and that of the slopes against a slow model of the ground inside an outline.
 import vectors { Vec2, vec2 }
+import ./forecast { Stability }
 import ./samples
 import ./terrain { Point }
 
@@ -180,6 +181,29 @@ test "a change counts from half a centimeter a day, in every column" {
     (-0.5, "scoured 9.0 m/s 100% 0% -"),
   ] {
     expect printed(corners, :origin, List.filled(16, Drift { speed: 9.0, change })).join(" ") == row
+  }
+}
+
+type Whole = Int where 0 <= it <= 199
+type Digit = Int where 0 <= it <= 9
+type Decimals = Int where 0 <= it <= 12
+
+// The threshold is the speed, or is one more or one less in its last decimal.
+test "level ground drifts just if the forecast reaches the threshold, to any decimals" (
+  whole: Whole,
+  digits: [Digit; 12],
+  decimals: Decimals,
+  from: u8,
+  stability: Stability,
+) {
+  var units = Int(whole)
+  for digit in digits[..decimals] { units = 10 * units + digit }
+  speed = "{units}e-{decimals}".to_float() else panic("it's a number")
+  regional = Forecast { speed, from: F64(from) * 1.4, stability }
+  for limit in max(units - 1, 0)..=units + 1 {
+    threshold = "{limit}e-{decimals}".to_float() else panic("it's a number")
+    output = write(samples.shaped(3, 2, (_, _) => 2000.0), Places {}, regional, threshold, none)
+    expect output.contains(if units >= limit { "on 100% of" } else { "on 0% of" })
   }
 }
 

@@ -31,7 +31,8 @@
 - Every wind is read 10 m above the ground, even where a lift's cable hangs higher. Drifting uses the
   whole wind, including its climb along a slope. A crosswind is horizontal.
 - Between the cells' centers, a lift's wind is a blend of the four around it.
-- A wind that equals the threshold reaches it. It's rounded to a millionth of a m/s first.
+- A wind that equals the threshold reaches it, to any number of decimals. One that's within half a
+  millionth of a m/s of the forecast speed is taken to be that speed, as it is on level ground.
 - Blown snow takes about 50 m to be picked up or to settle, and drifts weigh 300 kg/m³.
 - A height is missing if it's the header's `NODATA_value`, isn't a number, or is outside -500 to
   9000 m, as the usual gap markers are.

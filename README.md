@@ -72,9 +72,10 @@ loose snow, and haven't been checked against measurements: use them to compare s
   checked on every run, and it's proved that the solver hands over no wind that hasn't passed that check.
 - **Labels.** Each slope in the list gets exactly one label, which follows the table above. It's judged
   by at least one cell, and by the wind and snow that were worked out for each of its cells. So it's
-  unchanged if the wind in all of them is below the threshold. An allowance for rounded coordinates
-  settles a tie, but never lets less than 79.99% pass for four fifths. Finding a slope's cells and its
-  area in each is only tested, and so are the wind and the snow themselves.
+  unchanged if the wind in all of them is below the threshold, where a wind within half a millionth of a
+  m/s of the forecast speed counts as that speed. An allowance for rounded coordinates settles a tie, but
+  never lets less than 79.99% pass for four fifths. Finding a slope's cells and its area in each is only
+  tested, and so are the wind and the snow themselves.
 - **Top wind and deepest gain** are the greatest in any of a slope's cells, so they're at least those of
   any slope whose cells it has. That it has all the cells of an area inside it is only tested.
 - **Heights.** A grid that's accepted has as many heights as its `ncols` and `nrows` say, and each cell
@@ -107,5 +108,6 @@ The proofs stop at the numbers and labels. Printing them is only tested.
   than 5% of the forecast speed, on smooth mountainsides. On a tiny, rough grid it can be more.
 - A slope's row in the table, against a separate model of the ground inside its outline.
 - A line's cells, against an exact model, whichever points it's drawn with, and in large coordinates.
+- That level ground drifts just if the forecast reaches the threshold, on speeds of up to 12 decimals.
 - That drifting only moves snow, and never takes it from a calm cell.
 - The places file, the maps, the printed tables and the exit codes.

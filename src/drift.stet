@@ -26,6 +26,9 @@ const to_depth_per_day = 86_400.0 * 100.0 / 300.0
 // A smaller change than this, in centimeters a day, doesn't count as a gain or a loss.
 pub const noticeable = 0.5
 
+// In m/s. Rounding moves the wind over level ground by far less than this, on any real grid.
+const noise = 5e-7
+
 // What happens on one cell. `change` is in centimeters a day, and is positive where snow collects.
 pub data Drift { speed: F64, change: F64 }
 
@@ -41,32 +44,36 @@ fn Carrier.new(wind: Vec3<F64>, threshold: Speed) -> Carrier {
   Carrier { heading: wind.xy().normalize_or_zero(), capacity }
 }
 
-// The speed of the wind over a cell, to a millionth of a meter a second.
-pub spec fn speed_at(winds: Winds, column: Int, row: Int) -> F64 {
+// The speed of the wind over a cell. Within half a millionth of a m/s of the forecast, it's that.
+pub spec fn speed_at(winds: Winds, forecast_speed: Speed, column: Int, row: Int) -> F64 {
   opaque
 
-  if winds.has(column, row) { winds.at(column, row).length().round_to(6) } else { F64.nan() }
+  if not winds.has(column, row) { return F64.nan() }
+  speed = winds.at(column, row).length()
+  if (speed - forecast_speed).abs() < 5e-7 { forecast_speed } else { speed }
 }
 
 // Each cell has the speed of its own wind.
-pub spec fn has_speeds_of(drifts: Grid<Drift>, winds: Winds) -> Bool {
+pub spec fn has_speeds_of(drifts: Grid<Drift>, winds: Winds, forecast_speed: Speed) -> Bool {
   drifts.columns == winds.columns and drifts.rows == winds.rows and every row in 0..winds.rows {
     every column in 0..winds.columns {
-      identical(drifts.at(column, row).speed, speed_at(winds, column, row))
+      identical(drifts.at(column, row).speed, speed_at(winds, forecast_speed, column, row))
     }
   }
 }
 
-pub fn over(winds: Winds, cell_size: F64, threshold: Speed) -> Grid<Drift> {
-  claim has_speeds_of(result, winds)
+pub fn over(winds: Winds, forecast_speed: Speed, cell_size: F64, threshold: Speed) -> Grid<Drift> {
+  claim has_speeds_of(result, winds, forecast_speed)
 
   carriers = winds.map(each => Carrier(each, threshold))
   loads = steady_loads(carriers, cell_size / settling_distance)
   grid.filled_by(winds.columns, winds.rows, (column, row) => {
     excess = loads.at(column, row) - carriers.at(column, row).capacity
+    speed = winds.at(column, row).length()
     Drift {
-      // Rounding off the solver's noise keeps it from deciding a tie with the threshold.
-      speed: winds.at(column, row).length().round_to(6),
+      // A wind that the ground has left alone gets the forecast's very number, so that the solver's
+      // noise can't decide a tie with the threshold.
+      speed: if (speed - forecast_speed).abs() < noise { forecast_speed } else { speed },
       change: excess / settling_distance * to_depth_per_day,
     }
   })

@@ -1,12 +1,7 @@
 # Notes
 
 ## Open questions
-- **May the winds in the couloir ticket's cases change?** The model's lid and open sides still weaken the
-  strongest wind by a few percent, and most on a small grid. The top wind of those cases is 17.7 m/s, and
-  would be about 18.4 with no such effect. Changing the 4 in `mesh.clearance` to 8 removes most of it, and
-  gives 18.2. It stays at 4 so that those cases keep their answers.
-- **Should a very short span of a lift be ignored?** Each span counts, so a stray point 1 mm to the side
-  makes a span across the line. That took one lift's crosswind from 0.1 to 3.8 m/s. It can only overstate.
+None.
 
 ## Rules that must always hold
 1. Air never passes through a face marked as ground.
@@ -15,7 +10,8 @@
 4. Each slope gets exactly one label: scoured, loading, mixed or unchanged.
 5. A slope is unchanged when the wind nowhere on it reaches the drifting threshold, even if snow
    blows onto it from elsewhere.
-6. No point of a lift has a stronger crosswind than the one that's reported.
+6. No point of a lift has a stronger crosswind than the one that's reported, allowing 0.01 m/s for
+   rounding.
 7. No report comes from a grid with a missing height. That includes two cells that share a side and
    differ by more than 500 m, and also by more than five cell widths.
 8. A slope's top wind and deepest gain are at least those of any area inside it.

@@ -64,6 +64,12 @@ The model conserves air and knows nothing else about it. It has no gusts, trees,
 downslope storms, so it overstates the wind behind a sharp crest. Depths assume an endless supply of
 loose snow, and haven't been checked against measurements: use them to compare slopes.
 
+**The grid should reach well beyond the slopes,** since drifting at its windward edge can be hidden. A
+tiny grid can also understate the top wind by a few percent.
+
+Every span of a lift counts, however short. So **a stray point can overstate the crosswind,** by making
+a span that runs across the line.
+
 ## What's proved, checked and tested
 **Proved,** for any run that ends with a report
 - **Flows.** The flow through every ground face is zero. What enters a cell of air leaves it, exactly,

@@ -9,7 +9,7 @@ None.
 3. The wind is the smallest change to the forecast that keeps rules 1 and 2.
 4. Each slope gets exactly one label: scoured, loading, mixed or unchanged.
 5. A slope is unchanged when the wind nowhere on it reaches the drifting threshold, even if snow
-   blows onto it from elsewhere.
+   blows onto it from elsewhere. In a storm, that means in any period.
 6. No point of a lift has a stronger crosswind than the one that's reported, allowing 0.01 m/s for
    rounding.
 7. No report comes from a grid with a missing height. That includes two cells that share a side and
@@ -17,6 +17,8 @@ None.
 8. A slope's top wind and deepest gain are at least those of any area inside it.
 9. A line's row in the table depends only on the ground that it runs over, and not on which points were
    used to draw it.
+10. A lift's holds cover exactly the periods whose wind, run alone, puts it on hold.
+11. Splitting a period in two, with the same wind, changes nothing in the report.
 
 ## Other rules
 - Before it's changed, the forecast wind is the same at every height. Level ground leaves it as it is.
@@ -34,7 +36,7 @@ None.
   9000 m, as the usual gap markers are.
 - Steps are looked at last, so a grid's other faults are reported first. The message names the first
   step in the file, and quotes its heights as they're written. The limit allows 1e-11 m for rounding.
-- A line of either file may end with LF, CR LF or a bare CR.
+- A line of any file may end with LF, CR LF or a bare CR.
 - A grid's rows may wrap over lines. But if it has as many lines as rows, each must have `ncols` heights.
 - Cells are from 0.1 m to 100 km wide, which refuses a grid in degrees. Speeds are from 0 to 200 m/s.
 - Ground that's too jagged to solve, such as 500 m spikes on 10 cm cells in very stable air, is
@@ -51,3 +53,12 @@ None.
 - A point outside the grid is refused, but one that's on its edge to those 15 digits isn't.
 - Two slopes, or two lifts, whose names match are refused, whatever their case.
 - A character on a map shows the mean of its cells, so a table can show a peak that the map doesn't.
+- A limit is written with digits and at most one decimal, so `15.50`, `+15` and `1e1` are refused. A limit
+  for no lift is looked at last, so the places file's other faults are reported first.
+- A storm's times are written in full, as `2027-01-09 06:00`, with no seconds.
+- A storm with no `end` is refused without naming a line. An `end` with no wind before it is at fault
+  itself, and so is the first line that follows `end`.
+- A storm file that isn't UTF-8 can't be read, like the other files, so it exits with 2.
+- A storm is refused if any of its winds would be refused alone.
+- In a storm, the wind maps' titles end with the period's start, as in `Wind speed at 2027-01-09 18:00`.
+  The drift map's marks begin at 0.5 and 5 cm, however long the storm is.

@@ -2,6 +2,7 @@
 //
 //     slope North Bowl: 400,900 700,950 650,1300
 //     lift Summit Express: 200,100 600,1200
+//     limit Summit Express: 15
 import unicode
 import ./line_ends
 import ./terrain { Coordinate, Point, Terrain }
@@ -9,12 +10,22 @@ import ./terrain { Coordinate, Point, Terrain }
 // A slope's points are the corners of its outline. A lift's run from its start to its end.
 pub data Place { name: Text, points: List<Point> } where points.size >= 2
 
-pub data Places { slopes: List<Place> = [], lifts: List<Place> = [] }
+// A speed in m/s, to the one decimal that's printed.
+pub type Tenths = Decimal(1)
 
-table Kind | min_points: Int {
-  slope    | 3
-  lift     | 2
+// The crosswind at which a lift has to stop.
+pub type Limit = Tenths where 0.1 <= it <= 200
+
+pub data Places {
+  slopes: List<Place> = [],
+  lifts: List<Place> = [],
+  limits: Map<Int, Limit> = Map(),  // by the lift's position in its list
 }
+
+type Kind = slope | lift | limit
+
+// A limit may come before its lift, so it waits here until the whole file has been read.
+data LimitLine { line: Int, name: Text, limit: Limit }
 
 pub data PlaceError { line: Int, problem: Text }
 
@@ -25,50 +36,57 @@ pub PlaceError is Shown {
 type Mistake { problem: Text }
 
 pub fn parse(text: Str, ground: Terrain) -> Places {
-  var places = Places {}, seen = Set<(Kind, Text)>()
+  var places = Places {}, seen = Set<(Kind, Text)>(), limits = List<LimitLine>()
   for index, raw_line in line_ends.split(text.trim_prefix("\u{feff}")) {
     line = raw_line.trim()
     if line.is_empty() or line.starts_with("#") { continue }
-    (kind, place) = parse_line(line, ground) catch e {
-      fail PlaceError { line: index + 1, problem: e.problem }
-    }
-
-    // Two slopes of one name would look like one slope with two labels.
-    if not seen.add((kind, unicode.name_key(place.name))) {
-      fail PlaceError {
-        line: index + 1,
-        problem: "there's already a {kind.name} named {place.name}",
+    {
+      (kind, name, rest) = split_line(line)
+      match kind {
+        :slope => places.slopes.push(parse_place(kind, name, rest, 3, ground))
+        :lift => places.lifts.push(parse_place(kind, name, rest, 2, ground))
+        :limit => limits.push(LimitLine { line: index + 1, name, limit: parse_limit(rest.trim()) })
       }
-    }
 
-    match kind {
-      :slope => places.slopes.push(place)
-      :lift => places.lifts.push(place)
+      // Two slopes of one name would look like one slope with two labels.
+      if not seen.add((kind, unicode.name_key(name))) {
+        link = if kind == :limit { "for" } else { "named" }
+        fail Mistake { problem: "there's already a {kind.name} {link} {name}" }
+      }
+    } catch e {
+      fail PlaceError { line: index + 1, problem: e.problem }
     }
   }
 
+  places.limits = by_lift(limits, places.lifts)
   places
 }
 
-fn parse_line(line: Str, ground: Terrain) -> (Kind, Place) {
+// Returns a line's kind, its name, and what follows the colon.
+fn split_line(line: Str) -> (Kind, Str, Str) {
   (title, listed) = line.cut_last(':')
   word = title.words().first() else ""
-  kind = Kind.from_name(word) else fail Mistake { problem: "expected slope or lift at the start" }
+  kind = Kind.from_name(word)
+    else fail Mistake { problem: "expected slope, lift or limit at the start" }
   name = unicode.trim(title.trim_prefix(word))
-  words = listed else fail Mistake { problem: "expected a colon after the name" }
+  rest = listed else fail Mistake { problem: "expected a colon after the name" }
   if name.is_empty() { fail Mistake { problem: "a {kind.name} needs a name" } }
   if name.chars.any(each => each.is_unsafe_to_print()) {
     fail Mistake { problem: "the name has a control character" }
   }
 
+  (kind, name, rest)
+}
+
+fn parse_place(kind: Kind, name: Str, words: Str, min_points: Int, ground: Terrain) -> Place {
   // A point that's given twice in a row adds nothing, and would leave a lift with no direction.
   var points = words.words().map(each => parse_point(each, ground))
   points.dedup()
-  if points.size < kind.min_points {
-    fail Mistake { problem: "a {kind.name} needs at least {kind.min_points} different points" }
+  if points.size < min_points {
+    fail Mistake { problem: "a {kind.name} needs at least {min_points} different points" }
   }
 
-  (kind, Place { name, points })
+  Place { name, points }
 }
 
 fn parse_point(word: Str, ground: Terrain) -> Point {
@@ -85,4 +103,28 @@ fn parse_point(word: Str, ground: Terrain) -> Point {
 fn read_point(word: Str) -> Point? {
   (x, y) = word.cut(',')
   Point { x: try Coordinate.of(try x.to_float()), y: try Coordinate.of(try (try y).to_float()) }
+}
+
+fn parse_limit(number: Str) -> Limit {
+  read_limit(number) else fail Mistake {
+    problem: "a limit has to be a number from 0.1 to 200, with one decimal at most",
+  }
+}
+
+fn read_limit(number: Str) -> Limit? {
+  if not number.bytes.all(byte => byte is '0'..='9' | '.') { return none }
+  if number.cut('.').1 is some(decimals) and decimals.size > 1 { return none }
+  Limit.of(try Tenths.read(number))
+}
+
+fn by_lift(limits: [LimitLine], lifts: [Place]) -> Map<Int, Limit> {
+  var positions = Map<Text, Int>(), found = Map<Int, Limit>()
+  for at, lift in lifts { positions[unicode.name_key(lift.name)] = at }
+  for each in limits {
+    at = positions.get(unicode.name_key(each.name))
+      else fail PlaceError { line: each.line, problem: "there's no lift named {each.name}" }
+    found[at] = each.limit
+  }
+
+  found
 }

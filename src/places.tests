@@ -39,11 +39,11 @@ test "how the lines end changes neither the places nor the line of a mistake" (e
   lines = ["# Slopes", "slope Bowl: 0,0 10,0 0,10", "# Lifts", "lift Chair: 0,0 5,5"]
   text = List.filled_by(4, at => "{lines[at]}{ends[at].text}").join("")
   expect parse(text, ground()) == parse(lines.join("\n"), ground())
-  expect refusal("{text}run") == "line 5: expected slope or lift at the start"
+  expect refusal("{text}run") == "line 5: expected slope, lift or limit at the start"
 }
 
 test "a mistake is refused, with its line" {
-  expect refusal("\nrun A: 0,0 1,1") == "line 2: expected slope or lift at the start"
+  expect refusal("\nrun A: 0,0 1,1") == "line 2: expected slope, lift or limit at the start"
   expect refusal("lift A 0,0 1,1") == "line 1: expected a colon after the name"
   expect refusal("lift : 0,0 1,1") == "line 1: a lift needs a name"
   expect refusal("lift A\u{1b}[2J: 0,0 1,1") == "line 1: the name has a control character"
@@ -54,6 +54,38 @@ test "a mistake is refused, with its line" {
     == "line 1: 1,51 is outside the grid, which runs from -50,-50 to 50,50"
   expect refusal("slope Bowl: 0,0 1,1 1,0\nslope BOWL: 0,0 2,2 2,0")
     == "line 2: there's already a slope named BOWL"
+}
+
+const two_lifts = "lift Côte: top: 0,0 5,5\nlift Tow: 0,0 9,9\n"
+
+test "a limit may come before or after its lift, whose name matches in any case" {
+  limits = parse("limit TOW:0.1\n{two_lifts}limit  CO\u{302}TE: top : 200", ground()).limits
+  expect limits.size == 2 and limits.get(0) == 200 and limits.get(1) == 0.1
+  expect parse("{two_lifts}limit Tow: 18.5", ground()).limits.keys() == [1]
+}
+
+test "a limit is from 0.1 to 200, with one decimal at most" {
+  for tenths in 0..=2001 {
+    expect read_limit("{tenths / 10}.{tenths % 10}").map(limit => limit.units)
+      == if 1 <= tenths <= 2000 { tenths } else { none }
+  }
+
+  for number in [
+    "", ".", "0", "201", "-5", "+15", "15.25", "15.50", "1e1", "nan", "15 m/s", "1,5",
+  ] {
+    expect refusal("{two_lifts}limit Tow: {number}")
+      == "line 3: a limit has to be a number from 0.1 to 200, with one decimal at most"
+  }
+
+  expect read_limit("9".repeat(40)) is none
+}
+
+test "a second limit is refused, and so is one for no lift" {
+  expect refusal("limit Tow: 15\n{two_lifts}limit tow: 15")
+    == "line 4: there's already a limit for tow"
+  expect refusal("slope Bowl: 0,0 1,1 1,0\nlimit Bowl: 15\n{two_lifts}")
+    == "line 2: there's no lift named Bowl"
+  expect refusal("limit : 15") == "line 1: a limit needs a name"
 }
 
 // These are in millimeters, so that the files can be written with no rounding.

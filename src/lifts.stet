@@ -2,7 +2,7 @@
 part proofs/lifts
 
 import vectors { Vec2, Vec3, vec2 }
-import ./places { Place }
+import ./places { Limit, Place, Tenths }
 import ./proofs/parabola { Square, through }
 import ./proofs/rounding { is_share, mix }
 import ./terrain { Point, Terrain }
@@ -13,6 +13,13 @@ pub type Hand = left | right
 
 // `distance` is in meters from the lift's first point, as measured on the map.
 pub data Crosswind { speed: F64, from: Hand, distance: F64 } where speed >= 0.0
+
+// Crosswinds are compared as they're printed, so that a hold never contradicts the table.
+pub fn Crosswind.as_printed(self) -> Tenths {
+  Tenths.read(@speed.to_fixed(1)) else panic("the wind is finite")
+}
+
+pub fn Crosswind.puts_on_hold(self, limit: Limit) -> Bool { @as_printed() >= limit }
 
 pub data LiftOutlook { name: Text, length: F64, strongest: Crosswind }
 

@@ -31,6 +31,19 @@ test "a gust in one cell is found after a bend" {
   expect outlook.length == 65.0
 }
 
+test "a lift is on hold from the crosswind that's printed as its limit" {
+  // The float 14.95 is a little less than that, and is printed as 14.9.
+  for (speed, is_held) in [
+    (14.9, false),
+    (14.95, false),
+    (14.951, true),
+    (15.0, true),
+    (99.0, true),
+  ] {
+    expect Crosswind { speed, from: :left, distance: 0.0 }.puts_on_hold(15) == is_held
+  }
+}
+
 type Offset = Int where -20 <= it <= 20
 
 // Weighs each cell by how near it is.

@@ -478,3 +478,57 @@ test "a share that ties is rounded up, and four fifths is enough, wherever the g
     """
   with_tool(() => expect_slopes(places.join(""), 10, expected, corner))
 }
+
+const hill_grid = """
+  ncols 12
+  nrows 8
+  xllcorner 0
+  yllcorner 0
+  cellsize 50
+  2000 2002 2006 2012 2020 2025 2023 2016 2008 2003 2001 2000
+  2001 2004 2012 2026 2043 2052 2048 2033 2017 2006 2002 2000
+  2002 2006 2019 2042 2069 2085 2078 2053 2027 2010 2003 2001
+  2002 2008 2024 2053 2087 2107 2098 2067 2034 2013 2004 2001
+  2002 2008 2023 2051 2085 2104 2096 2065 2033 2012 2003 2001
+  2001 2006 2017 2039 2064 2079 2072 2049 2025 2009 2003 2001
+  2001 2003 2010 2023 2038 2046 2042 2029 2015 2005 2002 2000
+  2000 2002 2005 2010 2017 2021 2019 2013 2007 2002 2001 2000
+  """
+
+const hill_places = """
+  slope West Face: 110,120 260,120 260,310 110,310
+  slope East Bowl: 320,130 470,160 440,320 320,300
+  lift Summit Chair: 330,20 280,230
+  lift Base Tow: 20,30 160,40
+  lift North T-bar: 560,380 330,300
+
+  """
+
+test "a last table says whether each lift that has a limit is on hold" with scenarios {
+  with_tool(() => {
+    write_file("hill.asc", hill_grid)
+    write_file("places", "limit summit chair: 12.6\n{hill_places}limit North T-bar: 5.4\n")
+    expect run_command("hill.asc places --speed 9.5 --from 270 --no-maps") == CommandResult {
+      stdout: """
+        Forecast  9.5 m/s from 270°, in neutral air
+        Ground    12 by 8 cells of 50 m, from 2000 to 2107 m high
+        Wind      7.5 to 13.0 m/s, at 10 m above the ground
+        Drifting  on 100% of the ground, where the wind reaches 5 m/s
+
+        Slope         Label    Top wind  Losing  Gaining  Deepest gain
+        S1 West Face  scoured  13.0 m/s    100%       0%             -
+        S2 East Bowl  mixed    12.5 m/s     22%      78%   12.1 cm/day
+
+        Lift             Strongest crosswind  From       Where
+        L1 Summit Chair             12.6 m/s  the left   216 m of 216 m
+        L2 Base Tow                  2.1 m/s  the left   140 m of 140 m
+        L3 North T-bar               5.3 m/s  the right  196 m of 244 m
+
+        Lift                Limit  On hold
+        L1 Summit Chair  12.6 m/s  yes
+        L3 North T-bar    5.4 m/s  no
+
+        """,
+    }
+  })
+}

@@ -7,7 +7,7 @@ import ./forecast { Forecast, Speed }
 import ./grid { Grid }
 import ./lifts { LiftOutlook }
 import ./maps
-import ./places { Places }
+import ./places { Limit, Places }
 import ./slopes { Patch, SlopeOutlook }
 import ./terrain { Terrain }
 import ./wind
@@ -31,6 +31,12 @@ pub fn write(
 
   if found.slopes.size > 0 { sections.push(slope_table(found.slopes)) }
   if found.lifts.size > 0 { sections.push(lift_table(found.lifts)) }
+  if places.limits.size > 0 {
+    sections.push(hold_table(places, (at, limit) => {
+      [if found.lifts[at].strongest.puts_on_hold(limit) { "yes" } else { "no" }]
+    }))
+  }
+
   sections.join("\n")
 }
 
@@ -95,8 +101,8 @@ fn lift_table(outlooks: [LiftOutlook]) -> Text {
   var rows: List<List<Text>> = [["Lift", "Strongest crosswind", "From", "Where"]]
   for at, outlook in outlooks {
     crosswind = outlook.strongest
-    speed = crosswind.speed.to_fixed(1)
-    (from, place) = if speed == "0.0" {
+    speed = crosswind.as_printed()
+    (from, place) = if speed == 0 {
       ("-", "-")
     } else {
       (
@@ -109,6 +115,19 @@ fn lift_table(outlooks: [LiftOutlook]) -> Text {
   }
 
   unicode.format_table(rows, [:left, :right, :left, :left])
+}
+
+// Each lift that has a limit gets a row for each of its answers.
+fn hold_table(places: Places, answers: fn(Int, Limit) -> List<Text>) -> Text {
+  var rows: List<List<Text>> = [["Lift", "Limit", "On hold"]]
+  for at, lift in places.lifts {
+    limit = places.limits.get(at) else continue
+    for answer in answers(at, limit) {
+      rows.push(["{maps.lift_key(at)} {lift.name}", "{limit} m/s", answer])
+    }
+  }
+
+  unicode.format_table(rows, [:left, :right, :left])
 }
 
 test "a share is rounded, but never to none or all" {

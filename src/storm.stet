@@ -1,0 +1,138 @@
+// A storm: one wind after another. Each line of its file lasts until the next line's time:
+//
+//     2027-01-09 06:00 8 250
+//     2027-01-09 18:00 14 280 stable
+//     2027-01-10 03:00 end
+import time
+import ./forecast { Bearing, Forecast, Speed, Stability }
+import ./line_ends
+
+// There are no zones or clock changes, so times are kept as if they were in UTC.
+pub data Period { start: Moment, end: Moment, forecast: Forecast } where start < end
+
+pub fn Period.days(self) -> F64 { F64((@end - @start).seconds()) / 86_400.0 }
+
+// Writes a time as a storm's file does.
+pub fn time_text(moment: Moment) -> Text {
+  clock = time.time_of_day(moment)
+  "{time.date(moment)} {clock.hour.zero_pad(2)}:{clock.minute.zero_pad(2)}"
+}
+
+pub type Storm { pub readonly periods: List<Period> } where periods.size > 0
+
+pub fn Storm.new(first: Period) -> Storm { Storm { periods: [first] } }
+
+pub fn Storm.start(self) -> Moment { @periods[0].start }
+pub fn Storm.end(self) -> Moment { @periods[@periods.size - 1].end }
+
+// Adds a wind that blows until `end`. If it's the wind that was already blowing, the last period
+// grows. So a period that's split in two makes the very same storm, and not even rounding differs.
+pub fn Storm.add(edit self, forecast: Forecast, end: Moment) {
+  require end > @end()
+
+  last = @periods[@periods.size - 1]
+  if last.forecast == forecast {
+    @periods[@periods.size - 1] = Period { ..last, end }
+  } else {
+    @periods.push(Period { start: last.end, end, forecast })
+  }
+}
+
+pub data StormError { line: Int?, problem: Text }
+
+pub StormError is Shown {
+  fn text(self) -> Text {
+    if @line is some(line) { "line {line}: {@problem}" } else { @problem }
+  }
+}
+
+type Mistake { problem: Text }
+
+// A line of the file. The one that says `end` has no forecast.
+data Entry { time: Moment, forecast: Forecast? }
+
+// A line that gives no stability has `usual`.
+pub fn parse(text: Str, usual: Stability) -> Storm {
+  var storm: Storm? = none, previous: Entry? = none
+  for index, raw_line in line_ends.split(text.trim_prefix("\u{feff}")) {
+    line = raw_line.trim()
+    if line.is_empty() or line.starts_with("#") { continue }
+    {
+      entry = parse_line(line.words().list(), usual)
+      if previous is some(before) {
+        period = between(before, entry)
+        if edit storm is some(so_far) {
+          so_far.add(period.forecast, period.end)
+        } else {
+          storm = Storm(period)
+        }
+      } else if entry.forecast is none {
+        fail Mistake { problem: "expected a wind before end" }
+      }
+
+      previous = entry
+    } catch e {
+      fail StormError { line: index + 1, problem: e.problem }
+    }
+  }
+
+  if previous?.forecast is not none {
+    fail StormError { line: none, problem: "expected a last line such as 2027-01-10 03:00 end" }
+  }
+
+  storm else fail StormError { line: none, problem: "a storm needs at least one wind" }
+}
+
+fn between(before: Entry, after: Entry) -> Period {
+  forecast = before.forecast else fail Mistake { problem: "the storm has already ended" }
+  if after.time <= before.time {
+    fail Mistake { problem: "the time has to be later than {time_text(before.time)}" }
+  }
+
+  Period { start: before.time, end: after.time, forecast }
+}
+
+fn parse_line(words: [Str], usual: Stability) -> Entry {
+  match words {
+    [date, clock, "end"] => Entry { time: parse_time(date, clock), forecast: none }
+    [date, clock, speed, from] => Entry {
+      time: parse_time(date, clock),
+      forecast: parse_forecast(speed, from, usual),
+    }
+    [date, clock, speed, from, air] => Entry {
+      time: parse_time(date, clock),
+      forecast: parse_forecast(speed, from, parse_stability(air)),
+    }
+    else => fail Mistake {
+      problem: "expected a date and a time, and then end, or a speed, a direction and any stability",
+    }
+  }
+}
+
+fn parse_time(date: Str, clock: Str) -> Moment {
+  day = time.Date.parse(date)
+    else fail Mistake { problem: "expected a real date such as 2027-01-09, but found {date}" }
+
+  // The library would take seconds too.
+  if clock.size == "00:00".size and time.TimeOfDay.parse(clock) is some(at) { return day.at(at) }
+  fail Mistake { problem: "expected a time from 00:00 to 23:59, but found {clock}" }
+}
+
+fn parse_forecast(speed: Str, from: Str, stability: Stability) -> Forecast {
+  Forecast {
+    speed: read_speed(speed)
+      else fail Mistake { problem: "expected a speed from 0 to 200 m/s, but found {speed}" },
+    from: read_bearing(from)
+      else fail Mistake { problem: "expected a direction from 0 to 360 degrees, but found {from}" },
+    stability,
+  }
+}
+
+fn read_speed(word: Str) -> Speed? { Speed.of(try word.to_float()) }
+fn read_bearing(word: Str) -> Bearing? { Bearing.of(try word.to_float()) }
+
+fn parse_stability(word: Str) -> Stability {
+  Stability.from_name(word.replace("-", "_")) else fail Mistake {
+    problem: "expected unstable, neutral, stable or very-stable, but found {word}",
+  }
+}

@@ -1,0 +1,38 @@
+// What a storm has done to each cell, added up a period at a time.
+import ./drift { Drift }
+import ./grid { Grid }
+
+pub data Total {
+  drift: Drift,  // the top wind, and the whole change in centimeters
+  weakest_wind: F64,
+  slab: F64,  // in centimeters
+}
+
+// No wind has blown yet, so the first is both the top one and the weakest.
+pub const before_storm = Total {
+  drift: Drift { speed: -F64.infinity(), change: 0.0 },
+  weakest_wind: F64.infinity(),
+  slab: 0.0,
+}
+
+pub fn Total.after(self, daily: Drift, days: F64) -> Total {
+  change = daily.change * days
+  Total {
+    drift: Drift {
+      speed: if daily.speed > @drift.speed { daily.speed } else { @drift.speed },
+      change: @drift.change + change,
+    },
+    weakest_wind: min(@weakest_wind, daily.speed),
+
+    // Once the slab is gone, the wind takes older snow, which a later gain doesn't have to repay.
+    slab: max(@slab + change, 0.0),
+  }
+}
+
+pub fn after(totals: Grid<Total>, drifts: Grid<Drift>, days: F64) -> Grid<Total> {
+  require totals.columns == drifts.columns and totals.rows == drifts.rows
+
+  grid.filled_by(totals.columns, totals.rows, (column, row) => {
+    totals.at(column, row).after(drifts.at(column, row), days)
+  })
+}

@@ -7,28 +7,37 @@ import ./drift
 import ./forecast { Bearing, Forecast, Speed, Stability }
 import ./places { Places }
 import ./report
+import ./solver { SolveError }
+import ./storm { Storm }
 import ./terrain { Terrain }
 
 // No report comes from a grid with a step that gives away a missing height.
 claim before report.write(ground, _, _, _, _) { terrain.has_no_sheer_step(ground) }
+claim before report.write_storm(ground, _, _, _) { terrain.has_no_sheer_step(ground) }
 
-// Shows how a forecast wind flows over a ski mountain.
+// Shows how a forecast wind, or a whole storm, flows over a ski mountain.
 data Options {
   grid: cli.File,  // the heights, as an Esri ASCII grid in meters
   places: cli.File?,  // the named slopes and lifts
-  speed: Speed,  // the forecast wind, in m/s at 10 m above open ground
-  from: Bearing,  // where it comes from: 0 is north and 90 is east
+  speed: Speed?,  // the forecast wind, in m/s at 10 m above open ground
+  from: Bearing?,  // where it comes from: 0 is north and 90 is east
+  storm: cli.File?,  // a wind for each period of a storm, in place of --speed and --from
   stability: Stability = :neutral,  // stable air goes around peaks more than over them
   threshold: Speed = drift.default_threshold,  // the wind at which snow starts to drift
   width: Width = 72,  // of the maps, in characters
   no_maps: Bool,  // print only the summary and the tables
 }
+  where storm is none or (speed is none and from is none),
+    "--storm can't be given with --speed or --from",
+    storm is not none or speed is not none, "--speed is needed",
+    storm is not none or from is not none, "--from is needed"
 
 Options is cli.Cli {
   grid as "GRID",
   places as "PLACES",
   speed as "--speed M/S",
   from as "--from DEGREES",
+  storm as "--storm FILE",
   stability as "--stability"
 }
 
@@ -54,12 +63,27 @@ fn read_places(named: cli.File?, ground: Terrain) -> Places {
   places.parse(text, ground) catch e { fail refused(file, e.text()) }
 }
 
+fn read_storm(file: cli.File, usual: Stability) -> Storm {
+  text = read_file(file)
+  storm.parse(text, usual) catch e { fail refused(file, e.text()) }
+}
+
+fn Options.forecast(self) -> Forecast {
+  (some(speed), some(from)) = (@speed, @from) else panic("both are needed if there's no storm")
+  Forecast { speed, from, stability: @stability }
+}
+
 fn run(options: Options) {
   ground = read_terrain(options.grid)
   named = read_places(options.places, ground)
-  regional = Forecast { speed: options.speed, from: options.from, stability: options.stability }
   map_width: Width? = if options.no_maps { none } else { options.width }
-  output = report.write(ground, named, regional, options.threshold, map_width) catch e {
+  output = {
+    if options.storm is some(file) {
+      report.write_storm(ground, named, read_storm(file, options.stability), options.threshold)
+    } else {
+      report.write(ground, named, options.forecast(), options.threshold, map_width)
+    }
+  } catch SolveError(e) {
     fail refused(options.grid, e.text())
   }
 

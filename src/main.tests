@@ -237,6 +237,9 @@ test "ground that can't be solved is refused, with no report" with scenarios {
     problem = "the wind couldn't be solved, since the ground is too jagged for its cell size"
     expect run_command("spikes.asc --speed 8 --from 250 --stability very-stable")
       == failed(1, "spikes.asc: {problem}")
+    write_file("storm", one_wind)
+    expect run_command("spikes.asc --storm storm --stability very-stable")
+      == failed(1, "spikes.asc: {problem}")
   })
 }
 
@@ -530,5 +533,83 @@ test "a last table says whether each lift that has a limit is on hold" with scen
 
         """,
     }
+  })
+}
+
+// Runs a storm over two rows of the ridge.
+fn run_storm(places: Str, winds: Str, options: Str = "--no-maps") -> CommandResult {
+  write_file(
+    "ridge.asc",
+    "ncols 14 nrows 2 xllcorner 0 yllcorner 0 cellsize 30\n{ridge_row.repeat(2)}",
+  )
+  write_file("places", places)
+  write_file("storm", winds)
+  run_command("ridge.asc places --storm storm {options}")
+}
+
+test "a storm's slopes are judged on their totals, and a calm one is still unchanged"
+    with scenarios {
+  places = """
+    slope Lee apron: 270,10 330,10 330,50 270,50
+    slope Upper lee: 180,10 270,10 270,50 180,50
+    slope Line: 100,20 130,20 170,20
+    """
+  winds = """
+    2027-01-09 00:00 5 270
+    2027-01-09 20:00 0 0
+    2027-01-09 22:00 5 270
+    2027-01-10 12:00 end
+    """
+  with_tool(() => {
+    expect run_storm(places, winds) == CommandResult {
+      stdout: """
+        Storm     2027-01-09 00:00 to 2027-01-10 12:00
+        Ground    14 by 2 cells of 30 m, from 2000 to 2100 m high
+        Wind      0.0 to 8.9 m/s, at 10 m above the ground
+        Drifting  on 36% of the ground, where the wind reaches 5 m/s
+
+        Slope         Label      Top wind  Losing  Gaining  Deepest gain  Mean change  Fresh slab
+        S1 Lee apron  unchanged   3.9 m/s      0%     100%        1.8 cm      +1.5 cm      1.8 cm
+        S2 Upper lee  mixed       7.9 m/s     33%      67%        3.8 cm      +2.1 cm      3.8 cm
+        S3 Line       scoured     8.9 m/s    100%       0%             -      -3.7 cm           -
+        Warning: no snow drifts on Lee apron, but some blows in and settles there.
+
+        """,
+    }
+  })
+}
+
+const one_wind = "2027-01-09 06:00 8 250\n2027-01-09 12:00 end\n"
+
+test "a mistake in a storm is refused, and so is a missing storm" with scenarios {
+  with_tool(() => {
+    expect run_storm(
+      "",
+      """
+        2027-01-09 06:00 8 250
+        2027-01-09 09:00 9 260
+        2027-01-09 09:00 12 270
+        2027-01-09 12:00 end
+        """,
+    ) == failed(1, "storm: line 3: the time has to be later than 2027-01-09 09:00")
+    expect run_storm("", "# not a leap year\n2027-02-29 06:00 8 250\n2027-03-01 06:00 end\n")
+      == failed(1, "storm: line 2: expected a real date such as 2027-01-09, but found 2027-02-29")
+    expect run_storm(
+      "slope West side: 60,10 180,10 180,50 60,50\nlift Crest tow: 150,5 165,55\nlimit West side: 15\n",
+      one_wind,
+    ) == failed(1, "places: line 3: there's no lift named West side")
+    expect run_command("level.asc --storm none") == failed(2, "none: no such file or folder")
+  })
+}
+
+test "a storm takes the place of both the speed and the direction" with scenarios {
+  with_tool(() => {
+    for forecast in ["--from 270", "--speed 8", "--speed 8 --from 270"] {
+      expect run_storm("", one_wind, forecast)
+        == failed(2, "--storm can't be given with --speed or --from (see --help)")
+    }
+
+    expect run_command("level.asc") == failed(2, "--speed is needed (see --help)")
+    expect run_command("level.asc --speed 8") == failed(2, "--from is needed (see --help)")
   })
 }

@@ -1,5 +1,6 @@
 // Puts the forecaster's report together.
 import unicode
+import ./aftermath
 import ./canvas { Width }
 import ./drift { Drift }
 import ./findings
@@ -9,6 +10,7 @@ import ./lifts { LiftOutlook }
 import ./maps
 import ./places { Limit, Places }
 import ./slopes { Patch, SlopeOutlook }
+import ./storm { Storm, time_text }
 import ./terrain { Terrain }
 import ./wind
 
@@ -21,7 +23,10 @@ pub fn write(
 ) -> Text {
   found = findings.of(ground, places, forecast, threshold)
   (winds, drifts) = (found.winds, found.drifts)
-  var sections: List<Text> = [summary(ground, forecast, drifts, threshold)]
+  air = forecast.stability.name.replace("_", " ")
+  heading = "Forecast  {forecast.speed} m/s from {forecast.from}°, in {air} air"
+  weakest = drifts.cells.map(cell => cell.speed).min() else panic("a grid has a cell")
+  var sections: List<Text> = [summary(heading, ground, drifts, weakest, threshold)]
   if map_width is some(width) {
     sections.push(maps.heights(ground, places, width))
     sections.push(maps.speeds(winds, width))
@@ -40,12 +45,24 @@ pub fn write(
   sections.join("\n")
 }
 
-fn summary(ground: Terrain, forecast: Forecast, drifts: Grid<Drift>, threshold: Speed) -> Text {
-  speeds = drifts.cells.map(cell => cell.speed)
-  weakest = speeds.min() else panic("a grid has a cell")
-  strongest = speeds.max() else panic("a grid has a cell")
+pub fn write_storm(ground: Terrain, places: Places, storm: Storm, threshold: Speed) -> Text {
+  found = aftermath.of(ground, places, storm, threshold)
+  heading = "Storm     {time_text(storm.start())} to {time_text(storm.end())}"
+  var sections: List<Text> = [summary(heading, ground, found.drifts, found.weakest_wind, threshold)]
+  if found.slopes.size > 0 { sections.push(storm_slope_table(found.slopes, found.slabs)) }
+  sections.join("\n")
+}
+
+fn summary(
+  heading: Str,
+  ground: Terrain,
+  drifts: Grid<Drift>,
+  weakest: F64,
+  threshold: Speed,
+) -> Text {
+  strongest = drifts.cells.map(cell => cell.speed).max() else panic("a grid has a cell")
   """
-    Forecast  {forecast.speed} m/s from {forecast.from}°, in {forecast.stability.name.replace("_", " ")} air
+    {heading}
     Ground    {drifts.columns} by {drifts.rows} cells of {ground.cell_size} m, from {ground.lowest().round_to(0)} to {ground.highest().round_to(0)} m high
     Wind      {weakest.to_fixed(1)} to {strongest.to_fixed(1)} m/s, at {wind.reading_height} m above the ground
     Drifting  on {share(drifts.cells, cell => cell.speed >= threshold)} of the ground, where the wind reaches {threshold} m/s
@@ -75,26 +92,55 @@ fn area_share(patches: [Patch], passes: fn(Drift) -> Bool) -> Text {
   )
 }
 
-fn slope_table(outlooks: [SlopeOutlook]) -> Text {
-  var rows: List<List<Text>> = [["Slope", "Label", "Top wind", "Losing", "Gaining", "Deepest gain"]]
-  var warnings = ""
-  for at, outlook in outlooks {
-    deepest = outlook.deepest_gain()
-    rows.push([
-      "{maps.slope_key(at)} {outlook.name}",
-      outlook.label.name,
-      "{outlook.top_wind().to_fixed(1)} m/s",
-      area_share(outlook.patches, cell => cell.loses()),
-      area_share(outlook.patches, cell => cell.gains()),
-      if deepest >= drift.noticeable { "{deepest.to_fixed(1)} cm/day" } else { "-" },
-    ])
+const slope_headings: List<Text> = [
+  "Slope", "Label", "Top wind", "Losing", "Gaining", "Deepest gain",
+]
 
-    if outlook.collects_in_shelter() {
-      warnings += "Warning: no snow drifts on {outlook.name}, but some blows in and settles there.\n"
-    }
+fn slope_table(outlooks: [SlopeOutlook]) -> Text {
+  var rows: List<List<Text>> = [slope_headings]
+  for at, outlook in outlooks { rows.push(slope_row(at, outlook, "cm/day")) }
+  unicode.format_table(rows, [:left, :left, :right, :right, :right, :right]) + warnings(outlooks)
+}
+
+fn storm_slope_table(outlooks: [SlopeOutlook], slabs: [F64]) -> Text {
+  var rows: List<List<Text>> = [slope_headings + ["Mean change", "Fresh slab"]]
+  for at, outlook in outlooks {
+    rows.push(
+      slope_row(at, outlook, "cm") + ["{signed(outlook.mean_change())} cm", depth(slabs[at], "cm")]
+    )
   }
 
-  unicode.format_table(rows, [:left, :left, :right, :right, :right, :right]) + warnings
+  unicode.format_table(rows, [:left, :left, :right, :right, :right, :right, :right, :right])
+    + warnings(outlooks)
+}
+
+fn slope_row(at: Int, outlook: SlopeOutlook, unit: Str) -> List<Text> {
+  [
+    "{maps.slope_key(at)} {outlook.name}",
+    outlook.label.name,
+    "{outlook.top_wind().to_fixed(1)} m/s",
+    area_share(outlook.patches, cell => cell.loses()),
+    area_share(outlook.patches, cell => cell.gains()),
+    depth(outlook.deepest_gain(), unit),
+  ]
+}
+
+fn depth(snow: F64, unit: Str) -> Text {
+  if snow >= drift.noticeable { "{snow.to_fixed(1)} {unit}" } else { "-" }
+}
+
+fn signed(change: F64) -> Text {
+  size = change.abs().to_fixed(1)
+  if size == "0.0" { size } else if change > 0.0 { "+{size}" } else { "-{size}" }
+}
+
+fn warnings(outlooks: [SlopeOutlook]) -> Text {
+  outlooks
+    .filter(outlook => outlook.collects_in_shelter())
+    .map(
+      outlook => "Warning: no snow drifts on {outlook.name}, but some blows in and settles there.\n"
+    )
+    .join("")
 }
 
 fn lift_table(outlooks: [LiftOutlook]) -> Text {

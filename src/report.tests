@@ -184,6 +184,11 @@ test "a change counts from half a centimeter a day, in every column" {
   }
 }
 
+test "a mean change has a sign, unless it rounds to nothing" {
+  expect [-12.34, -0.051, -0.049, -0.0, 0.049, 0.051].map(change => signed(change))
+    == ["-12.3", "-0.1", "0.0", "0.0", "0.0", "+0.1"]
+}
+
 type Whole = Int where 0 <= it <= 199
 type Digit = Int where 0 <= it <= 9
 type Decimals = Int where 0 <= it <= 12

@@ -1,4 +1,5 @@
 // Labels each slope by what drifting does to it.
+import math
 import ./drift { Drift }
 import ./footprint { Area, Part }
 import ./forecast { Speed }
@@ -74,6 +75,12 @@ pub fn SlopeOutlook.deepest_gain(self) -> F64 {
   claim every patch in @patches { not (patch.drift.change > result) }
 
   @patches.map(patch => patch.drift.change).max() else panic("a slope has a cell")
+}
+
+// Returns the mean of the changes, in which each cell counts by how much of the slope lies in it.
+pub fn SlopeOutlook.mean_change(self) -> F64 {
+  math.sum_of(@patches, patch => patch.drift.change * F64(patch.area.size))
+    / math.sum_of(@patches, patch => F64(patch.area.size))
 }
 
 // There's a patch for each part of a footprint, with that part's area and its own cell's drift.

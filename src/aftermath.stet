@@ -1,0 +1,41 @@
+// Everything that a storm's report says, before it's put into words.
+import ./drift { Drift }
+import ./footprint
+import ./forecast { Speed }
+import ./grid { Grid }
+import ./places { Place, Places }
+import ./slopes { SlopeOutlook }
+import ./storm { Storm }
+import ./terrain { Terrain }
+import ./totals { Total }
+import ./wind
+
+pub data Aftermath {
+  drifts: Grid<Drift>,
+  weakest_wind: F64,
+  slopes: List<SlopeOutlook>,
+  slabs: List<F64>,  // the deepest on each slope
+}
+
+pub fn of(ground: Terrain, places: Places, storm: Storm, threshold: Speed) -> Aftermath {
+  // A period's grids are dropped once they're added, so a longer storm needs no more of them.
+  var sums = ground.heights.map(_ => totals.before_storm)
+  for period in storm.periods {
+    winds = wind.near_ground(ground, period.forecast)
+    daily = drift.over(winds, period.forecast.speed, ground.cell_size, threshold)
+    sums = totals.after(sums, daily, period.days())
+  }
+
+  drifts = sums.map(total => total.drift)
+  Aftermath {
+    drifts,
+    weakest_wind: sums.cells.map(total => total.weakest_wind).min() else panic("a grid has a cell"),
+    slopes: slopes.assess(places.slopes, ground, drifts, threshold),
+    slabs: places.slopes.map(slope => deepest_slab(slope, ground, sums)),
+  }
+}
+
+fn deepest_slab(slope: Place, ground: Terrain, sums: Grid<Total>) -> F64 {
+  slabs = footprint.of(slope, ground).map(part => sums.at(part.cell.column, part.cell.row).slab)
+  slabs.max() else panic("a slope has a cell")
+}

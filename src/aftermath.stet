@@ -3,6 +3,8 @@ import ./drift { Drift }
 import ./footprint
 import ./forecast { Speed }
 import ./grid { Grid }
+import ./holds { LiftInStorm }
+import ./lifts { LiftOutlook }
 import ./places { Place, Places }
 import ./slopes { SlopeOutlook }
 import ./storm { Storm }
@@ -15,15 +17,18 @@ pub data Aftermath {
   weakest_wind: F64,
   slopes: List<SlopeOutlook>,
   slabs: List<F64>,  // the deepest on each slope
+  lifts: List<LiftInStorm>,
 }
 
 pub fn of(ground: Terrain, places: Places, storm: Storm, threshold: Speed) -> Aftermath {
   // A period's grids are dropped once they're added, so a longer storm needs no more of them.
   var sums = ground.heights.map(_ => totals.before_storm)
+  var crosswinds = List<List<LiftOutlook>>()  // by period, and then by lift
   for period in storm.periods {
     winds = wind.near_ground(ground, period.forecast)
     daily = drift.over(winds, period.forecast.speed, ground.cell_size, threshold)
     sums = totals.after(sums, daily, period.days())
+    crosswinds.push(places.lifts.map(lift => lifts.assess(lift, ground, winds)))
   }
 
   drifts = sums.map(total => total.drift)
@@ -32,6 +37,9 @@ pub fn of(ground: Terrain, places: Places, storm: Storm, threshold: Speed) -> Af
     weakest_wind: sums.cells.map(total => total.weakest_wind).min() else panic("a grid has a cell"),
     slopes: slopes.assess(places.slopes, ground, drifts, threshold),
     slabs: places.slopes.map(slope => deepest_slab(slope, ground, sums)),
+    lifts: List.filled_by(places.lifts.size, at => {
+      holds.assess(storm, crosswinds.map(outlooks => outlooks[at]), places.limits.get(at))
+    }),
   }
 }
 

@@ -613,3 +613,87 @@ test "a storm takes the place of both the speed and the direction" with scenario
     expect run_command("level.asc --speed 8") == failed(2, "--from is needed (see --help)")
   })
 }
+
+test "a storm gives each lift's worst period, and a row for each of its holds" with scenarios {
+  with_tool(() => {
+    write_file("hill.asc", hill_grid)
+    write_file("places", "limit summit chair: 14\n{hill_places}limit North T-bar: 18.5\n")
+    write_file(
+      "storm",
+      """
+        # time, m/s, from, air
+        2027-12-31 18:00 6 250
+        2027-12-31 21:00 11 260
+        2028-01-01 00:00 13 280 neutral
+
+        2028-01-01 04:30 4 340
+        2028-01-01 06:00 10 80
+        2028-01-01 12:00 end
+        """,
+    )
+    expect run_command("hill.asc places --storm storm --stability stable --no-maps")
+      == CommandResult {
+        stdout: """
+          Storm     2027-12-31 18:00 to 2028-01-01 12:00
+          Ground    12 by 8 cells of 50 m, from 2000 to 2107 m high
+          Wind      2.5 to 17.9 m/s, at 10 m above the ground
+          Drifting  on 100% of the ground, where the wind reaches 5 m/s
+
+          Slope         Label  Top wind  Losing  Gaining  Deepest gain  Mean change  Fresh slab
+          S1 West Face  mixed  17.9 m/s     42%      49%        3.4 cm      -1.9 cm      6.0 cm
+          S2 East Bowl  mixed  17.5 m/s     22%      78%        8.7 cm      +3.9 cm      8.7 cm
+
+          Lift             Strongest crosswind  From       Where           When
+          L1 Summit Chair             16.3 m/s  the left   57 m of 216 m   2027-12-31 21:00
+          L2 Base Tow                  4.9 m/s  the left   140 m of 140 m  2028-01-01 00:00
+          L3 North T-bar               9.4 m/s  the right  196 m of 244 m  2028-01-01 00:00
+
+          Lift                Limit  On hold
+          L1 Summit Chair  14.0 m/s  2027-12-31 21:00 to 2028-01-01 04:30
+          L1 Summit Chair  14.0 m/s  2028-01-01 06:00 to 2028-01-01 12:00
+          L3 North T-bar   18.5 m/s  no
+
+          """,
+      }
+  })
+}
+
+test "a wind that turns round leaves a slab on a slope that it had stripped" with scenarios {
+  places = """
+    slope West side: 60,10 180,10 180,50 60,50
+    slope East side: 180,10 330,10 330,50 180,50
+    lift Crest tow: 150,5 165,55
+    lift Along: 20,30 400,30
+    limit Crest tow: 16
+    limit Along: 0.1
+    """
+  winds = """
+    2028-02-28 12:00 10 270
+    2028-02-28 20:00 10 270
+    2028-03-01 00:00 10 90
+    2028-03-02 00:00 end
+    """
+  with_tool(() => {
+    expect run_storm(places, winds) == CommandResult {
+      stdout: """
+        Storm     2028-02-28 12:00 to 2028-03-02 00:00
+        Ground    14 by 2 cells of 30 m, from 2000 to 2100 m high
+        Wind      6.3 to 17.7 m/s, at 10 m above the ground
+        Drifting  on 100% of the ground, where the wind reaches 5 m/s
+
+        Slope         Label    Top wind  Losing  Gaining  Deepest gain  Mean change  Fresh slab
+        S1 West side  mixed    17.7 m/s     50%      50%       24.0 cm     -40.2 cm     30.1 cm
+        S2 East side  loading  15.9 m/s     20%      80%       39.5 cm     +14.0 cm     39.5 cm
+
+        Lift          Strongest crosswind  From      Where         When
+        L1 Crest tow             17.0 m/s  the left  52 m of 52 m  2028-02-28 12:00
+        L2 Along                  0.0 m/s  -         -             -
+
+        Lift             Limit  On hold
+        L1 Crest tow  16.0 m/s  2028-02-28 12:00 to 2028-03-02 00:00
+        L2 Along       0.1 m/s  no
+
+        """,
+    }
+  })
+}

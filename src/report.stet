@@ -6,6 +6,7 @@ import ./drift { Drift }
 import ./findings
 import ./forecast { Forecast, Speed }
 import ./grid { Grid }
+import ./holds { Hold, LiftInStorm }
 import ./lifts { LiftOutlook }
 import ./maps
 import ./places { Limit, Places }
@@ -50,6 +51,11 @@ pub fn write_storm(ground: Terrain, places: Places, storm: Storm, threshold: Spe
   heading = "Storm     {time_text(storm.start())} to {time_text(storm.end())}"
   var sections: List<Text> = [summary(heading, ground, found.drifts, found.weakest_wind, threshold)]
   if found.slopes.size > 0 { sections.push(storm_slope_table(found.slopes, found.slabs)) }
+  if found.lifts.size > 0 { sections.push(storm_lift_table(found.lifts)) }
+  if places.limits.size > 0 {
+    sections.push(hold_table(places, (at, _) => hold_times(found.lifts[at].holds)))
+  }
+
   sections.join("\n")
 }
 
@@ -143,24 +149,42 @@ fn warnings(outlooks: [SlopeOutlook]) -> Text {
     .join("")
 }
 
-fn lift_table(outlooks: [LiftOutlook]) -> Text {
-  var rows: List<List<Text>> = [["Lift", "Strongest crosswind", "From", "Where"]]
-  for at, outlook in outlooks {
-    crosswind = outlook.strongest
-    speed = crosswind.as_printed()
-    (from, place) = if speed == 0 {
-      ("-", "-")
-    } else {
-      (
-        "the {crosswind.from.name}",
-        "{crosswind.distance.to_fixed(0)} m of {outlook.length.to_fixed(0)} m",
-      )
-    }
+const lift_headings: List<Text> = ["Lift", "Strongest crosswind", "From", "Where"]
 
-    rows.push(["{maps.lift_key(at)} {outlook.name}", "{speed} m/s", from, place])
+fn lift_table(outlooks: [LiftOutlook]) -> Text {
+  var rows: List<List<Text>> = [lift_headings]
+  for at, outlook in outlooks { rows.push(lift_row(at, outlook)) }
+  unicode.format_table(rows, [:left, :right, :left, :left])
+}
+
+fn storm_lift_table(found: [LiftInStorm]) -> Text {
+  var rows: List<List<Text>> = [lift_headings + ["When"]]
+  for at, lift in found {
+    when = if lift.worst.strongest.as_printed() == 0 { "-" } else { time_text(lift.when) }
+    rows.push(lift_row(at, lift.worst) + [when])
   }
 
-  unicode.format_table(rows, [:left, :right, :left, :left])
+  unicode.format_table(rows, [:left, :right, :left, :left, :left])
+}
+
+fn lift_row(at: Int, outlook: LiftOutlook) -> List<Text> {
+  crosswind = outlook.strongest
+  speed = crosswind.as_printed()
+  (from, place) = if speed == 0 {
+    ("-", "-")
+  } else {
+    (
+      "the {crosswind.from.name}",
+      "{crosswind.distance.to_fixed(0)} m of {outlook.length.to_fixed(0)} m",
+    )
+  }
+
+  ["{maps.lift_key(at)} {outlook.name}", "{speed} m/s", from, place]
+}
+
+fn hold_times(stops: [Hold]) -> List<Text> {
+  if stops.is_empty() { return ["no"] }
+  stops.map(hold => "{time_text(hold.start)} to {time_text(hold.end)}")
 }
 
 // Each lift that has a limit gets a row for each of its answers.

@@ -10,7 +10,7 @@ import ./slopes { SlopeOutlook }
 import ./storm { Storm }
 import ./terrain { Terrain }
 import ./totals { Total }
-import ./wind
+import ./wind { Winds }
 
 pub data Aftermath {
   drifts: Grid<Drift>,
@@ -18,17 +18,21 @@ pub data Aftermath {
   slopes: List<SlopeOutlook>,
   slabs: List<F64>,  // the deepest on each slope
   lifts: List<LiftInStorm>,
+  peak_winds: Winds,  // those of the storm's peak
 }
 
 pub fn of(ground: Terrain, places: Places, storm: Storm, threshold: Speed) -> Aftermath {
   // A period's grids are dropped once they're added, so a longer storm needs no more of them.
   var sums = ground.heights.map(_ => totals.before_storm)
   var crosswinds = List<List<LiftOutlook>>()  // by period, and then by lift
+  var peak_winds: Winds? = none
+  peak = storm.peak()
   for period in storm.periods {
     winds = wind.near_ground(ground, period.forecast)
     daily = drift.over(winds, period.forecast.speed, ground.cell_size, threshold)
     sums = totals.after(sums, daily, period.days())
     crosswinds.push(places.lifts.map(lift => lifts.assess(lift, ground, winds)))
+    if period.start == peak.start { peak_winds = winds }
   }
 
   drifts = sums.map(total => total.drift)
@@ -40,6 +44,7 @@ pub fn of(ground: Terrain, places: Places, storm: Storm, threshold: Speed) -> Af
     lifts: List.filled_by(places.lifts.size, at => {
       holds.assess(storm, crosswinds.map(outlooks => outlooks[at]), places.limits.get(at))
     }),
+    peak_winds: peak_winds else panic("the peak is one of the periods"),
   }
 }
 

@@ -13,7 +13,7 @@ import ./terrain { Terrain }
 
 // No report comes from a grid with a step that gives away a missing height.
 claim before report.write(ground, _, _, _, _) { terrain.has_no_sheer_step(ground) }
-claim before report.write_storm(ground, _, _, _) { terrain.has_no_sheer_step(ground) }
+claim before report.write_storm(ground, _, _, _, _) { terrain.has_no_sheer_step(ground) }
 
 // Shows how a forecast wind, or a whole storm, flows over a ski mountain.
 data Options {
@@ -79,7 +79,8 @@ fn run(options: Options) {
   map_width: Width? = if options.no_maps { none } else { options.width }
   output = {
     if options.storm is some(file) {
-      report.write_storm(ground, named, read_storm(file, options.stability), options.threshold)
+      winds = read_storm(file, options.stability)
+      report.write_storm(ground, named, winds, options.threshold, map_width)
     } else {
       report.write(ground, named, options.forecast(), options.threshold, map_width)
     }

@@ -697,3 +697,39 @@ test "a wind that turns round leaves a slab on a slope that it had stripped" wit
     }
   })
 }
+
+fn sections_of(outcome: CommandResult) -> List<Text> {
+  outcome.stdout.split_text("\n\n").map(section => "{section}")
+}
+
+test "a storm's wind maps show the earliest period with the highest forecast speed" with scenarios {
+  winds = """
+    2027-01-09 00:00 11.9 270 very-stable
+    2027-01-09 06:00 12 40
+    2027-01-09 09:00 12 270
+    2027-01-10 00:00 end
+    """
+  with_tool(() => {
+    shown = sections_of(run_storm("", winds, "--width 30"))
+    alone = sections_of(run_command("ridge.asc --speed 12 --from 40 --width 30"))
+    expect shown.size == 5 and shown[1] == alone[1]
+    expect shown[2] == alone[2].replace("Wind speed", "Wind speed at 2027-01-09 06:00")
+    expect shown[3] == alone[3].replace("Wind direction", "Wind direction at 2027-01-09 06:00")
+  })
+}
+
+test "a storm's drift map shows the totals" with scenarios {
+  // These winds make a day of one, with a calm in the middle.
+  winds = """
+    2027-01-09 00:00 7 270
+    2027-01-09 18:00 0 0
+    2027-01-10 06:00 7 270
+    2027-01-10 12:00 end
+    """
+  with_tool(() => {
+    shown = sections_of(run_storm("lift Tow: 150,5 165,55", winds, "--width 14"))
+    alone = sections_of(run_command("ridge.asc places --speed 7 --from 270 --width 14"))
+    expect shown[4] == alone[4].replace("cm/day", "cm")
+    expect shown[4].contains("█") and shown[4].ends_with("[█] 5+ cm")
+  })
+}

@@ -6,6 +6,7 @@ import ./drift { Drift }
 import ./grid { Grid }
 import ./outline { Cell }
 import ./places { Places }
+import ./storm
 import ./terrain { Terrain }
 import ./wind { Winds }
 
@@ -113,19 +114,24 @@ pub fn heights(ground: Terrain, places: Places, width: Width) -> Text {
   "Ground, with north at the top\n{map.text()}{key}{left_off}"
 }
 
-pub fn speeds(winds: Winds, width: Width) -> Text {
+// A storm's wind maps say which period they show.
+fn title(subject: Str, start: Moment?) -> Text {
+  if start is some(moment) { "{subject} at {storm.time_text(moment)}" } else { subject }
+}
+
+pub fn speeds(winds: Winds, width: Width, start: Moment? = none) -> Text {
   (map, key) = shaded(winds.map(each => each.length()), width, "m/s")
-  "Wind speed\n{map.text()}{key}"
+  "{title("Wind speed", start)}\n{map.text()}{key}"
 }
 
 // Each entry of the direction map is this many characters wide.
 const entry_width = 6
 
-pub fn directions(winds: Winds, width: Width) -> Text {
+pub fn directions(winds: Winds, width: Width, start: Moment? = none) -> Text {
   (columns, rows) = canvas.size_for(winds.columns, winds.rows, width)
   size = (max(columns / entry_width, 1), rows)
   entries = canvas.patches(winds, size).map(patch => direction(patch))
-  "Wind direction\n{canvas.framed(entries, entry_width)}Arrows fly with the wind. Numbers are the bearing that it comes from.\n"
+  "{title("Wind direction", start)}\n{canvas.framed(entries, entry_width)}Arrows fly with the wind. Numbers are the bearing that it comes from.\n"
 }
 
 // For winds from the north, the northeast and so on.
@@ -139,17 +145,23 @@ fn direction(patch: [Vec3<F64>]) -> Text {
   " {arrows[(bearing + 22) / 45 % 8]}{bearing.zero_pad(3)} "
 }
 
-// In centimeters a day.
+// In centimeters a day, or in a whole storm.
 const heavy = 5.0
 
-pub fn drifting(drifts: Grid<Drift>, ground: Terrain, places: Places, width: Width) -> Text {
+pub fn drifting(
+  drifts: Grid<Drift>,
+  ground: Terrain,
+  places: Places,
+  width: Width,
+  unit: Str = "cm/day",
+) -> Text {
   patches = canvas.patches(
     drifts.map(cell => cell.change),
     canvas.size_for(drifts.columns, drifts.rows, width),
   )
   var map = Canvas(patches.map(patch => drift_mark(mean(patch))), drifts.columns, drifts.rows)
   left_off = mark_places(edit map, places, ground)
-  key = "Scoured [=] {heavy}+  [-] {drift.noticeable}+   Loading [░] {drift.noticeable}+  [█] {heavy}+ cm/day\n"
+  key = "Scoured [=] {heavy}+  [-] {drift.noticeable}+   Loading [░] {drift.noticeable}+  [█] {heavy}+ {unit}\n"
   "Drifting snow\n{map.text()}{key}{left_off}"
 }
 

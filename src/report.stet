@@ -46,10 +46,23 @@ pub fn write(
   sections.join("\n")
 }
 
-pub fn write_storm(ground: Terrain, places: Places, storm: Storm, threshold: Speed) -> Text {
+pub fn write_storm(
+  ground: Terrain,
+  places: Places,
+  storm: Storm,
+  threshold: Speed,
+  map_width: Width?,
+) -> Text {
   found = aftermath.of(ground, places, storm, threshold)
   heading = "Storm     {time_text(storm.start())} to {time_text(storm.end())}"
   var sections: List<Text> = [summary(heading, ground, found.drifts, found.weakest_wind, threshold)]
+  if map_width is some(width) {
+    sections.push(maps.heights(ground, places, width))
+    sections.push(maps.speeds(found.peak_winds, width, storm.peak().start))
+    sections.push(maps.directions(found.peak_winds, width, storm.peak().start))
+    sections.push(maps.drifting(found.drifts, ground, places, width, "cm"))
+  }
+
   if found.slopes.size > 0 { sections.push(storm_slope_table(found.slopes, found.slabs)) }
   if found.lifts.size > 0 { sections.push(storm_lift_table(found.lifts)) }
   if places.limits.size > 0 {

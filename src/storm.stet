@@ -25,6 +25,11 @@ pub fn Storm.new(first: Period) -> Storm { Storm { periods: [first] } }
 pub fn Storm.start(self) -> Moment { @periods[0].start }
 pub fn Storm.end(self) -> Moment { @periods[@periods.size - 1].end }
 
+// Returns the earliest period with the highest forecast speed.
+pub fn Storm.peak(self) -> Period {
+  @periods.max_by(period => period.forecast.speed) else panic("a storm has a period")
+}
+
 // Adds a wind that blows until `end`. If it's the wind that was already blowing, the last period
 // grows. So a period that's split in two makes the very same storm, and not even rounding differs.
 pub fn Storm.add(edit self, forecast: Forecast, end: Moment) {

@@ -7,3 +7,6 @@ slope Nursery: 2150,150 2450,150 2450,400 2150,400
 lift Summit Express: 1900,200 1500,1450
 lift Valley T-bar: 300,1400 1000,1450
 lift Little Peak Gondola: 2500,300 2800,900 2750,1600
+
+limit Summit Express: 15
+limit Valley T-bar: 18

@@ -10,6 +10,8 @@ import ./line_ends
 // There are no zones or clock changes, so times are kept as if they were in UTC.
 pub data Period { start: Moment, end: Moment, forecast: Forecast } where start < end
 
+pub spec fn Period.covers(self, moment: Moment) -> Bool { @start <= moment < @end }
+
 pub fn Period.days(self) -> F64 { F64((@end - @start).seconds()) / 86_400.0 }
 
 // Writes a time as a storm's file does.
@@ -19,6 +21,15 @@ pub fn time_text(moment: Moment) -> Text {
 }
 
 pub type Storm { pub readonly periods: List<Period> } where periods.size > 0
+  // Each period starts as the one before it ends.
+  claim every at in 1..@periods.size { @periods[at].start == @periods[at - 1].end }
+  claim every at, period in @periods {
+    every later in at + 1..@periods.size { period.end <= @periods[later].start }
+  }
+
+spec fn Storm.blows(self, forecast: Forecast, moment: Moment) -> Bool {
+  any period in @periods { period.covers(moment) and period.forecast == forecast }
+}
 
 pub fn Storm.new(first: Period) -> Storm { Storm { periods: [first] } }
 
@@ -35,12 +46,36 @@ pub fn Storm.peak(self) -> Period {
 pub fn Storm.add(edit self, forecast: Forecast, end: Moment) {
   require end > @end()
 
+  // The new wind blows for just the time that's added, and the earlier ones are as they were.
+  claim every moment: Moment, wind: Forecast {
+    @blows(wind, moment)
+      == ((old self).blows(wind, moment) or (wind == forecast and (old self).end() <= moment < end))
+  }
+
   last = @periods[@periods.size - 1]
   if last.forecast == forecast {
     @periods[@periods.size - 1] = Period { ..last, end }
   } else {
     @periods.push(Period { start: last.end, end, forecast })
   }
+}
+
+// Splitting a period in two, with the same wind, gives the very same storm, wherever the period is.
+pub fn ignores_a_split(before: Storm, period: Period, cut: Moment) -> ProofOnly<Bool> {
+  require period.start < cut < period.end
+
+  claim result
+
+  var first = Storm(Period { ..period, end: cut })
+  first.add(period.forecast, period.end)
+  var whole = copy before, split = copy before
+  if before.end() == period.start {
+    whole.add(period.forecast, period.end)
+    split.add(period.forecast, cut)
+    split.add(period.forecast, period.end)
+  }
+
+  proof_only(identical(first, Storm(period)) and identical(split, whole))
 }
 
 pub data StormError { line: Int?, problem: Text }

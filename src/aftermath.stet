@@ -1,13 +1,15 @@
 // Everything that a storm's report says, before it's put into words.
+part proofs/aftermath
+
 import ./drift { Drift }
-import ./footprint
+import ./footprint { Part }
 import ./forecast { Speed }
 import ./grid { Grid }
 import ./holds { LiftInStorm }
 import ./lifts { LiftOutlook }
 import ./places { Place, Places }
 import ./slopes { SlopeOutlook }
-import ./storm { Storm }
+import ./storm { Period, Storm }
 import ./terrain { Terrain }
 import ./totals { Total }
 import ./wind { Winds }
@@ -21,28 +23,125 @@ pub data Aftermath {
   peak_winds: Winds,  // those of the storm's peak
 }
 
+// Over this cell, the wind that the period gives alone reaches the threshold.
+spec fn reaches(period: Period, ground: Terrain, threshold: Speed, column: Int, row: Int) -> Bool {
+  opaque
+
+  wind.near_ground(ground, period.forecast) returns winds
+    and drift.speed_at(winds, period.forecast.speed, column, row) >= threshold
+}
+
+// A slope with these parts is unchanged when the wind nowhere on it reaches the threshold, in any
+// period. If it does, snow that collects on any of the slope isn't overlooked.
+spec fn is_true_to(
+  outlook: SlopeOutlook,
+  parts: [Part],
+  storm: Storm,
+  ground: Terrain,
+  threshold: Speed,
+) -> Bool {
+  opaque
+
+  is_windy = any part in parts {
+    any period in storm.periods {
+      reaches(period, ground, threshold, part.cell.column, part.cell.row)
+    }
+  }
+
+  is_gaining = any patch in outlook.patches { patch.drift.change >= 0.5 }
+  if outlook.label == :unchanged { not (is_windy and is_gaining) } else { is_windy }
+}
+
 pub fn of(ground: Terrain, places: Places, storm: Storm, threshold: Speed) -> Aftermath {
+  claim if succeeds {
+    result.slopes.size == places.slopes.size and result.lifts.size == places.lifts.size
+  }
+
+  claim if succeeds {
+    identical(result.slopes, slopes.assess(places.slopes, ground, result.drifts, threshold))
+  }
+
+  claim if succeeds {
+    every at, slope in places.slopes {
+      is_true_to(result.slopes[at], footprint.of(slope, ground), storm, ground, threshold)
+    }
+  }
+
+  // A lift's holds cover exactly the periods whose wind, run alone, puts it on hold.
+  claim if succeeds {
+    every at, lift in places.lifts {
+      holds.are_apart(result.lifts[at].holds, storm) and every period in storm.periods {
+        alone = lifts.assess(lift, ground, wind.near_ground(ground, period.forecast))
+        every moment: Moment {
+          if period.covers(moment) {
+            holds.is_held_at(result.lifts[at].holds, moment)
+              == (places.limits.get(at) is some(limit) and alone.strongest.puts_on_hold(limit))
+          }
+        }
+      }
+    }
+  }
+
+  // No period, run alone, prints a stronger crosswind than the lift's row does.
+  claim if succeeds {
+    every at, lift in places.lifts {
+      every period in storm.periods {
+        alone = lifts.assess(lift, ground, wind.near_ground(ground, period.forecast))
+        alone.strongest.as_printed() <= result.lifts[at].worst.strongest.as_printed()
+      }
+    }
+  }
+
   // A period's grids are dropped once they're added, so a longer storm needs no more of them.
   var sums = ground.heights.map(_ => totals.before_storm)
   var crosswinds = List<List<LiftOutlook>>()  // by period, and then by lift
   var peak_winds: Winds? = none
   peak = storm.peak()
-  for period in storm.periods {
+  for now, period in storm.periods {
+    invariant sums.columns == ground.heights.columns and sums.rows == ground.heights.rows
+    invariant crosswinds.size == now
+    invariant every done, outlooks in crosswinds {
+      wind.near_ground(ground, storm.periods[done].forecast) returns alone
+        and outlooks.size == places.lifts.size
+        and every at, lift in places.lifts {
+          identical(outlooks[at], lifts.assess(lift, ground, alone))
+        }
+    }
+
+    invariant has_top_winds(sums, storm, now, ground, threshold)
+
     winds = wind.near_ground(ground, period.forecast)
     daily = drift.over(winds, period.forecast.speed, ground.cell_size, threshold)
+    spec before = sums
     sums = totals.after(sums, daily, period.days())
+    proof keeps_top_winds(before, daily, sums, storm, now, ground, threshold)
     crosswinds.push(places.lifts.map(lift => lifts.assess(lift, ground, winds)))
     if period.start == peak.start { peak_winds = winds }
   }
 
   drifts = sums.map(total => total.drift)
+  outlooks = slopes.assess(places.slopes, ground, drifts, threshold)
+  prove every at, slope in places.slopes {
+    is_true_to(outlooks[at], footprint.of(slope, ground), storm, ground, threshold)
+  } by {
+    follows_the_winds(
+      outlooks[at],
+      footprint.of(slope, ground),
+      sums,
+      drifts,
+      storm,
+      ground,
+      threshold,
+    )
+  }
+
   Aftermath {
     drifts,
     weakest_wind: sums.cells.map(total => total.weakest_wind).min() else panic("a grid has a cell"),
-    slopes: slopes.assess(places.slopes, ground, drifts, threshold),
+    slopes: outlooks,
     slabs: places.slopes.map(slope => deepest_slab(slope, ground, sums)),
     lifts: List.filled_by(places.lifts.size, at => {
-      holds.assess(storm, crosswinds.map(outlooks => outlooks[at]), places.limits.get(at))
+      holds.assess(storm, crosswinds.map(each => each[at]), places.limits.get(at))
     }),
     peak_winds: peak_winds else panic("the peak is one of the periods"),
   }

@@ -29,8 +29,22 @@ pub fn Total.after(self, daily: Drift, days: F64) -> Total {
   }
 }
 
+// Each cell's top wind is the greater of its top wind before, and its wind now.
+pub spec fn has_top_winds_of(totals: Grid<Total>, before: Grid<Total>, now: Grid<Drift>) -> Bool {
+  totals.columns == before.columns == now.columns
+    and totals.rows == before.rows == now.rows
+    and every row in 0..now.rows {
+      every column in 0..now.columns {
+        (top, speed) = (before.at(column, row).drift.speed, now.at(column, row).speed)
+        identical(totals.at(column, row).drift.speed, if speed > top { speed } else { top })
+      }
+    }
+}
+
 pub fn after(totals: Grid<Total>, drifts: Grid<Drift>, days: F64) -> Grid<Total> {
   require totals.columns == drifts.columns and totals.rows == drifts.rows
+
+  claim has_top_winds_of(result, totals, drifts)
 
   grid.filled_by(totals.columns, totals.rows, (column, row) => {
     totals.at(column, row).after(drifts.at(column, row), days)

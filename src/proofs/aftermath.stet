@@ -1,0 +1,104 @@
+// Why a storm's labels follow the winds that its periods give alone.
+part of aftermath
+
+// One of the storm's first `count` periods reaches the threshold over this cell.
+spec fn has_reached(
+  storm: Storm,
+  count: Int,
+  ground: Terrain,
+  threshold: Speed,
+  column: Int,
+  row: Int,
+) -> Bool {
+  opaque
+
+  any at, period in storm.periods {
+    at < count and reaches(period, ground, threshold, column, row)
+  }
+}
+
+// The top winds so far reach the threshold in just those cells.
+spec fn has_top_winds(
+  sums: Grid<Total>,
+  storm: Storm,
+  count: Int,
+  ground: Terrain,
+  threshold: Speed,
+) -> Bool {
+  opaque
+
+  every row in 0..sums.rows {
+    every column in 0..sums.columns {
+      top = sums.at(column, row).drift.speed
+      not top.is_nan()
+        and (top >= threshold) == has_reached(storm, count, ground, threshold, column, row)
+    }
+  }
+}
+
+proof fn reaches_now_or_before(
+  storm: Storm,
+  now: Size,
+  ground: Terrain,
+  threshold: Speed,
+  column: Int,
+  row: Int,
+) {
+  require now < storm.periods.size
+
+  claim has_reached(storm, now + 1, ground, threshold, column, row)
+    == (has_reached(storm, now, ground, threshold, column, row)
+      or reaches(storm.periods[now], ground, threshold, column, row))
+}
+
+proof fn keeps_top_winds(
+  before: Grid<Total>,
+  daily: Grid<Drift>,
+  sums: Grid<Total>,
+  storm: Storm,
+  now: Size,
+  ground: Terrain,
+  threshold: Speed,
+) {
+  require now < storm.periods.size and has_top_winds(before, storm, now, ground, threshold)
+  require totals.has_top_winds_of(sums, before, daily)
+  require wind.near_ground(ground, storm.periods[now].forecast) returns winds
+    and drift.has_speeds_of(daily, winds, storm.periods[now].forecast.speed)
+
+  claim has_top_winds(sums, storm, now + 1, ground, threshold)
+
+  prove every row in 0..sums.rows {
+    every column in 0..sums.columns {
+      top = sums.at(column, row).drift.speed
+      not top.is_nan()
+        and (top >= threshold) == has_reached(storm, now + 1, ground, threshold, column, row)
+    }
+  } by {
+    reaches_now_or_before(storm, now, ground, threshold, column, row)
+    prove reaches(storm.periods[now], ground, threshold, column, row)
+      == (daily.at(column, row).speed >= threshold)
+  }
+}
+
+proof fn follows_the_winds(
+  outlook: SlopeOutlook,
+  parts: [Part],
+  sums: Grid<Total>,
+  drifts: Grid<Drift>,
+  storm: Storm,
+  ground: Terrain,
+  threshold: Speed,
+) {
+  require has_top_winds(sums, storm, storm.periods.size, ground, threshold)
+  require drifts.columns == sums.columns and drifts.rows == sums.rows
+  require every at, total in sums.cells { identical(drifts.cells[at], total.drift) }
+  require slopes.are_read_from(outlook.patches, parts, drifts)
+  require outlook.label == slopes.label_of(outlook.patches, threshold)
+
+  claim is_true_to(outlook, parts, storm, ground, threshold)
+
+  prove every at, part in parts {
+    (outlook.patches[at].drift.speed >= threshold)
+      == has_reached(storm, storm.periods.size, ground, threshold, part.cell.column, part.cell.row)
+  }
+}

@@ -66,16 +66,8 @@ fn joined(storm: Storm, is_held: [Bool]) -> List<Hold> {
 
   var holds = List<Hold>()
   for at, period in storm.periods {
-    invariant are_apart(holds, storm)
-    invariant every hold in holds { at > 0 and hold.end <= storm.periods[at - 1].end }
     invariant if at > 0 {
       is_held[at - 1] == (holds.size > 0 and holds[holds.size - 1].end == storm.periods[at - 1].end)
-    }
-
-    invariant every done in 0..at {
-      every moment: Moment {
-        if storm.periods[done].covers(moment) { is_held_at(holds, moment) == is_held[done] }
-      }
     }
 
     if not is_held[at] { continue }

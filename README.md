@@ -2,7 +2,8 @@
 
 Turns one regional wind forecast into the wind over a ski mountain. It finds the smallest change to
 the forecast that flows around the ground without creating or losing air. Then it prints maps of the
-wind and the drifts, a label for each slope, and the strongest crosswind along each lift.
+wind and the drifts, a label for each slope, and the strongest crosswind along each lift. It can
+also add up a whole storm, and say when each lift must stop.
 
     stet build -o tmp/skiwind
     tmp/skiwind example/mountain.asc example/places.txt --speed 9 --from 270 --stability stable
@@ -20,11 +21,18 @@ The report ends like this:
     L2 Valley T-bar                     0.8 m/s  the right  702 m of 702 m
     L3 Little Peak Gondola             12.1 m/s  the left   1373 m of 1373 m
 
+    Lift                  Limit  On hold
+    L1 Summit Express  15.0 m/s  yes
+    L2 Valley T-bar    18.0 m/s  no
+
 ## What you supply
 - **The heights,** as an Esri ASCII grid in meters, which most mapping programs can export.
 - **The places,** if you want the tables. Each line is `slope NAME: X,Y X,Y X,Y …` for an outline, or
   `lift NAME: X,Y X,Y …` for a line, in the grid's coordinates. A line that begins with `#` is ignored.
+  `limit NAME: 15`, before or after its lift, is the crosswind at which that lift must stop. It's from
+  0.1 to 200 m/s, with one decimal at most.
 - **`--speed`** in m/s, at 10 m above open ground, and **`--from`** in degrees clockwise from north.
+- **`--storm FILE`** takes the place of those two, as shown below.
 - **`--stability`** is `unstable`, `neutral` (the default), `stable` or `very-stable`.
 - **`--threshold`** is the wind at which snow starts to drift. The default, 5 m/s, suits fresh, dry snow.
 - **`--width`** sets the maps' width, and **`--no-maps`** leaves them out.
@@ -58,7 +66,8 @@ so each cell counts by how much of the slope lies in it.
 | mixed | Anything else |
 
 A calm slope is unchanged even if snow blows onto it from elsewhere, and then **a warning follows the
-table**. A crosswind's side and distance are for a rider who sets off from the lift's first point.
+table**. A crosswind's side and distance are for a rider who sets off from the lift's first point. A lift
+is *on hold* when its strongest crosswind, as printed, is at least its limit.
 
 The model conserves air and knows nothing else about it. It has no gusts, trees, lee eddies or
 downslope storms, so it overstates the wind behind a sharp crest. Depths assume an endless supply of
@@ -69,6 +78,54 @@ tiny grid can also understate the top wind by a few percent.
 
 Every span of a lift counts, however short. So **a stray point can overstate the crosswind,** by making
 a span that runs across the line.
+
+## A whole storm
+Each line of a storm has a time, a speed, a direction and, if it isn't `--stability`'s, a stability. Its
+wind lasts until the next line's time, which makes a *period*. Times must rise, and have no zones or clock
+changes. The last line is `end`. This is example/storm.txt, without its comments:
+
+    2027-01-09 06:00 8 250
+    2027-01-09 18:00 14 280 stable
+    2027-01-10 03:00 6 340
+    2027-01-10 09:00 12 80
+    2027-01-10 18:00 end
+
+Run it with:
+
+    tmp/skiwind example/mountain.asc example/places.txt --storm example/storm.txt
+
+The report ends like this:
+
+    Slope          Label      Top wind  Losing  Gaining  Deepest gain  Mean change  Fresh slab
+    S1 West Face   mixed      26.0 m/s     35%      61%        8.0 cm      -2.8 cm     13.3 cm
+    S2 East Bowl   loading    22.6 m/s      0%     100%       38.3 cm     +12.9 cm     38.3 cm
+    S3 South Spur  mixed      29.8 m/s     56%      43%       38.5 cm      -3.1 cm     38.5 cm
+    S4 Nursery     unchanged  13.4 m/s      0%       0%             -       0.0 cm           -
+
+    Lift                    Strongest crosswind  From      Where             When
+    L1 Summit Express                  23.1 m/s  the left  1264 m of 1312 m  2027-01-09 18:00
+    L2 Valley T-bar                     7.2 m/s  the left  702 m of 702 m    2027-01-10 03:00
+    L3 Little Peak Gondola             18.4 m/s  the left  1373 m of 1373 m  2027-01-09 18:00
+
+    Lift                  Limit  On hold
+    L1 Summit Express  15.0 m/s  2027-01-09 18:00 to 2027-01-10 03:00
+    L1 Summit Express  15.0 m/s  2027-01-10 09:00 to 2027-01-10 18:00
+    L2 Valley T-bar    18.0 m/s  no
+
+- **Totals.** Each period has the wind and the drifting that its forecast gives alone. A cell's total is
+  the sum of each period's cm/day times its days, and it's losing or gaining from 0.5 cm. The labels,
+  shares, Deepest gain, the warning and the drift map go by those totals. Mean change is their mean,
+  by area.
+- **Winds.** Top wind, the summary's Wind and the threshold look at all periods. The two wind maps show
+  the earliest period with the highest forecast speed.
+- **Fresh slab** is the slope's deepest at the end. A cell's slab starts at 0, and each period adds its
+  gain or takes its loss, never going below 0. So **a slope that's stripped and then reloaded can carry a
+  slab whatever its label says,** and one that's deeper than its Deepest gain.
+- **Lifts.** A lift's row is from the earliest period with its strongest crosswind, as printed, and When is
+  that period's start. Periods on hold that follow one another make one hold.
+
+On four cores, 72 different hourly winds on 200 by 200 heights take about 11 seconds and 80 MB. A longer
+storm takes more time, but keeps no more grids: 200 winds took 29 seconds and about the same memory.
 
 ## What's proved, checked and tested
 **Proved,** for any run that ends with a report
@@ -93,7 +150,16 @@ a span that runs across the line.
   point has that one. That's for the wind 10 m above the ground, blended between the cells' centers. The
   0.01 is room for rounding, and the proof covers grids of up to 100,000 cells a side and winds of up to
   1000 m/s. Placing the lift on the grid, its direction, and the crosswind's side and distance are only
-  tested.
+  tested. In a storm, this is proved of each period's crosswind.
+- **A storm's labels** follow the same table, on the totals. A slope is unchanged if no period's own wind
+  reaches the threshold in any of its cells. If one does, and a cell's total is gaining, it isn't. The
+  totals themselves, the top wind's number, the mean change and the slabs are only tested.
+- **A storm's holds.** At every moment of a period, a lift is in a hold just if it has a limit, and that
+  period's wind alone gives a crosswind that reaches it, as printed. The holds are in time order, within
+  the storm, and have a break between them. No period has a stronger crosswind, as printed, than the
+  lift's row. Rounding a crosswind to what's printed, and reading the limits, are only tested.
+- **Splitting a period** in two, with the same wind, builds the very same list of periods, and the report
+  sees only that list. Reading the periods from the storm's file is only tested.
 
 The proofs stop at the numbers and labels. Printing them is only tested.
 
@@ -116,4 +182,5 @@ The proofs stop at the numbers and labels. Printing them is only tested.
 - A line's cells, against an exact model, whichever points it's drawn with, and in large coordinates.
 - That level ground drifts just if the forecast reaches the threshold, on speeds of up to 12 decimals.
 - That drifting only moves snow, and never takes it from a calm cell.
-- The places file, the maps, the printed tables and the exit codes.
+- A storm's totals, slabs, mean changes, lift rows and holds, against its winds run alone and added up.
+- The places file, the storm's file, the maps, the printed tables and the exit codes.

@@ -1,7 +1,11 @@
 # Notes
 
 ## Open questions
-None.
+- **Should a calm slope with a deep slab be loading?** Snow can blow onto a slope whose own wind never
+  reaches the threshold. The ticket for `--slab` makes any slope with a deep slab on a quarter of its area
+  loading, but SPEC.md and rule 5 make a calm one unchanged, and the ticket doesn't name that rule. So it
+  stays unchanged, with its Deep slab share and the warning below the table. A forecaster who scans only
+  the labels would pass over it. To call it loading, SPEC.md has to change.
 
 ## Rules that must always hold
 1. Air never passes through a face marked as ground.
@@ -9,7 +13,7 @@ None.
 3. The wind is the smallest change to the forecast that keeps rules 1 and 2.
 4. Each slope gets exactly one label: scoured, loading, mixed or unchanged.
 5. A slope is unchanged when the wind nowhere on it reaches the drifting threshold, even if snow
-   blows onto it from elsewhere. In a storm, that means in any period.
+   blows onto it from elsewhere. In a storm, that means in any period, and however deep its slab is.
 6. No point of a lift has a stronger crosswind than the one that's reported, allowing 0.01 m/s for
    rounding.
 7. No report comes from a grid with a missing height. That includes two cells that share a side and
@@ -19,6 +23,10 @@ None.
    used to draw it.
 10. A lift's holds cover exactly the periods whose wind, run alone, puts it on hold.
 11. Splitting a period in two, with the same wind, changes nothing in the report.
+12. With `--slab`, a slope with a deep slab on at least a quarter of its area is never called scoured or
+    mixed. It's loading, unless rule 5 makes it unchanged.
+13. Giving `--slab` changes no number that the report has without it.
+14. If a slope is loading with one `--slab`, it's loading with any smaller one.
 
 ## Other rules
 - Before it's changed, the forecast wind is the same at every height. Level ground leaves it as it is.
@@ -42,8 +50,8 @@ None.
 - Ground that's too jagged to solve, such as 500 m spikes on 10 cm cells in very stable air, is
   refused. So is any for which the solved wind doesn't conserve air, with a message that says so.
 - Coordinates are trusted to about 15 digits, which is 10 nanometers in UTM. An outline that reaches
-  less far than that into a cell only touches it, and a share that's that near to four fifths, or to
-  half a percent, counts as reaching it.
+  less far than that into a cell only touches it, and a share that's that near to four fifths, to a
+  quarter or to half a percent counts as reaching it.
 - A line that's that near to a corner or a border is on it. An outline that's smaller than that all over
   has the one cell that it's in.
 - Slopes may overlap.
@@ -62,3 +70,4 @@ None.
 - A storm is refused if any of its winds would be refused alone.
 - In a storm, the wind maps' titles end with the period's start, as in `Wind speed at 2027-01-09 18:00`.
   The drift map's marks begin at 0.5 and 5 cm, however long the storm is.
+- `--slab` is written as the other options' numbers are, so `+10` and `1e1` are both 10.

@@ -7,7 +7,7 @@ import ./forecast { Speed }
 import ./grid { Grid }
 import ./holds { LiftInStorm }
 import ./lifts { LiftOutlook }
-import ./places { Place, Places }
+import ./places { Places }
 import ./slopes { SlopeOutlook }
 import ./storm { Period, Storm }
 import ./terrain { Terrain }
@@ -18,7 +18,6 @@ pub data Aftermath {
   drifts: Grid<Drift>,
   weakest_wind: F64,
   slopes: List<SlopeOutlook>,
-  slabs: List<F64>,  // the deepest on each slope
   lifts: List<LiftInStorm>,
   peak_winds: Winds,  // those of the storm's peak
 }
@@ -139,15 +138,9 @@ pub fn of(ground: Terrain, places: Places, storm: Storm, threshold: Speed) -> Af
     drifts,
     weakest_wind: sums.cells.map(total => total.weakest_wind).min() else panic("a grid has a cell"),
     slopes: outlooks,
-    slabs: places.slopes.map(slope => deepest_slab(slope, ground, sums)),
     lifts: List.filled_by(places.lifts.size, at => {
       holds.assess(storm, crosswinds.map(each => each[at]), places.limits.get(at))
     }),
     peak_winds: peak_winds else panic("the peak is one of the periods"),
   }
-}
-
-fn deepest_slab(slope: Place, ground: Terrain, sums: Grid<Total>) -> F64 {
-  slabs = footprint.of(slope, ground).map(part => sums.at(part.cell.column, part.cell.row).slab)
-  slabs.max() else panic("a slope has a cell")
 }

@@ -105,12 +105,14 @@ test "a slope has the sum of what each period gives alone" (lines: Lines, is_old
       }
 
       expect is_near(patch.drift.change, total) and patch.drift.speed == top
+      expect is_near(patch.drift.slab, slab)
       deepest = max(deepest, slab)
       volume += total * F64(patch.area.size)
       area += F64(patch.area.size)
     }
 
-    expect is_near(found.slabs[at], deepest) and is_near(outlook.mean_change(), volume / area)
+    expect is_near(outlook.deepest_slab(), deepest)
+      and is_near(outlook.mean_change(), volume / area)
     if alone.all(run => run.slopes[at].top_wind() < threshold) {
       expect outlook.label == :unchanged
     }

@@ -30,8 +30,9 @@ pub const noticeable = 0.5
 const noise = 5e-7
 
 // What happens on one cell. `change` is in centimeters a day, and is positive where snow collects.
-// For a whole storm, `speed` is the top wind and `change` is in centimeters.
-pub data Drift { speed: F64, change: F64 }
+// For a whole storm, `speed` is the top wind and `change` is in centimeters. So is `slab`, which
+// only a storm leaves.
+pub data Drift { speed: F64, change: F64, slab: F64 = 0.0 }
 
 pub fn Drift.gains(self) -> Bool { @change >= noticeable }
 pub fn Drift.loses(self) -> Bool { @change <= -noticeable }

@@ -63,7 +63,7 @@ pub fn write_storm(
     sections.push(maps.drifting(found.drifts, ground, places, width, "cm"))
   }
 
-  if found.slopes.size > 0 { sections.push(storm_slope_table(found.slopes, found.slabs)) }
+  if found.slopes.size > 0 { sections.push(storm_slope_table(found.slopes)) }
   if found.lifts.size > 0 { sections.push(storm_lift_table(found.lifts)) }
   if places.limits.size > 0 {
     sections.push(hold_table(places, (at, _) => hold_times(found.lifts[at].holds)))
@@ -121,11 +121,12 @@ fn slope_table(outlooks: [SlopeOutlook]) -> Text {
   unicode.format_table(rows, [:left, :left, :right, :right, :right, :right]) + warnings(outlooks)
 }
 
-fn storm_slope_table(outlooks: [SlopeOutlook], slabs: [F64]) -> Text {
+fn storm_slope_table(outlooks: [SlopeOutlook]) -> Text {
   var rows: List<List<Text>> = [slope_headings + ["Mean change", "Fresh slab"]]
   for at, outlook in outlooks {
     rows.push(
-      slope_row(at, outlook, "cm") + ["{signed(outlook.mean_change())} cm", depth(slabs[at], "cm")]
+      slope_row(at, outlook, "cm")
+        + ["{signed(outlook.mean_change())} cm", depth(outlook.deepest_slab(), "cm")]
     )
   }
 

@@ -77,6 +77,10 @@ pub fn SlopeOutlook.deepest_gain(self) -> F64 {
   @patches.map(patch => patch.drift.change).max() else panic("a slope has a cell")
 }
 
+pub fn SlopeOutlook.deepest_slab(self) -> F64 {
+  @patches.map(patch => patch.drift.slab).max() else panic("a slope has a cell")
+}
+
 // Returns the mean of the changes, in which each cell counts by how much of the slope lies in it.
 pub fn SlopeOutlook.mean_change(self) -> F64 {
   math.sum_of(@patches, patch => patch.drift.change * F64(patch.area.size))

@@ -3,16 +3,14 @@ import ./drift { Drift }
 import ./grid { Grid }
 
 pub data Total {
-  drift: Drift,  // the top wind, and the whole change in centimeters
+  drift: Drift,  // the top wind, the whole change and the slab
   weakest_wind: F64,
-  slab: F64,  // in centimeters
 }
 
 // No wind has blown yet, so the first is both the top one and the weakest.
 pub const before_storm = Total {
-  drift: Drift { speed: -F64.infinity(), change: 0.0 },
+  drift: Drift { speed: -F64.infinity(), change: 0.0, slab: 0.0 },
   weakest_wind: F64.infinity(),
-  slab: 0.0,
 }
 
 pub fn Total.after(self, daily: Drift, days: F64) -> Total {
@@ -21,11 +19,11 @@ pub fn Total.after(self, daily: Drift, days: F64) -> Total {
     drift: Drift {
       speed: if daily.speed > @drift.speed { daily.speed } else { @drift.speed },
       change: @drift.change + change,
+
+      // Once the slab is gone, the wind takes older snow, which a later gain doesn't have to repay.
+      slab: max(@drift.slab + change, 0.0),
     },
     weakest_wind: min(@weakest_wind, daily.speed),
-
-    // Once the slab is gone, the wind takes older snow, which a later gain doesn't have to repay.
-    slab: max(@slab + change, 0.0),
   }
 }
 

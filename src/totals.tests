@@ -7,8 +7,8 @@ fn total_of(periods: [(F64, F64, F64)]) -> Total {
 
 test "a cell that's stripped and then reloaded nets nothing, but has a slab" {
   expect total_of([(12.0, -40.0, 0.5), (9.0, 10.0, 2.0)])
-    == Total { drift: Drift { speed: 12.0, change: 0.0 }, weakest_wind: 9.0, slab: 20.0 }
-  expect total_of([(9.0, 10.0, 2.0), (12.0, -40.0, 0.5)]).slab == 0.0
+    == Total { drift: Drift { speed: 12.0, change: 0.0, slab: 20.0 }, weakest_wind: 9.0 }
+  expect total_of([(9.0, 10.0, 2.0), (12.0, -40.0, 0.5)]).drift.slab == 0.0
 }
 
 test "changes that are too small to notice add up" {
@@ -18,7 +18,7 @@ test "changes that are too small to notice add up" {
 test "the slab is the most that was gained from any time until the end" (changes: List<i8>) {
   gains = List.filled_by(changes.size + 1, from => changes[from..].sum(change => Int(change)))
   total = total_of(changes.map(change => (9.0, F64(change), 0.25)))
-  expect total.slab == F64(gains.max() else panic("there's the end itself")) / 4.0
+  expect total.drift.slab == F64(gains.max() else panic("there's the end itself")) / 4.0
   expect total.drift.change == F64(gains[0]) / 4.0
 }
 

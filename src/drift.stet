@@ -34,8 +34,12 @@ const noise = 5e-7
 // only a storm leaves.
 pub data Drift { speed: F64, change: F64, slab: F64 = 0.0 }
 
+// The slab that the forecaster counts as deep, in centimeters.
+pub type DeepSlab = F64 where 0.5 <= it <= 1000.0, "has to be from 0.5 to 1000 cm"
+
 pub fn Drift.gains(self) -> Bool { @change >= noticeable }
 pub fn Drift.loses(self) -> Bool { @change <= -noticeable }
+pub fn Drift.has_slab(self, deep: DeepSlab) -> Bool { @slab >= deep }
 
 // What one cell's wind does to snow.
 data Carrier { heading: Vec2<F64>, capacity: F64 }

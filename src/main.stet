@@ -3,7 +3,7 @@ import cli
 import io
 import system
 import ./canvas { Width }
-import ./drift
+import ./drift { DeepSlab }
 import ./forecast { Bearing, Forecast, Speed, Stability }
 import ./places { Places }
 import ./report
@@ -13,7 +13,7 @@ import ./terrain { Terrain }
 
 // No report comes from a grid with a step that gives away a missing height.
 claim before report.write(ground, _, _, _, _) { terrain.has_no_sheer_step(ground) }
-claim before report.write_storm(ground, _, _, _, _) { terrain.has_no_sheer_step(ground) }
+claim before report.write_storm(ground, _, _, _, _, _) { terrain.has_no_sheer_step(ground) }
 
 // Shows how a forecast wind, or a whole storm, flows over a ski mountain.
 data Options {
@@ -22,6 +22,7 @@ data Options {
   speed: Speed?,  // the forecast wind, in m/s at 10 m above open ground
   from: Bearing?,  // where it comes from: 0 is north and 90 is east
   storm: cli.File?,  // a wind for each period of a storm, in place of --speed and --from
+  slab: DeepSlab?,  // the depth of slab that counts as deep, at the end of a storm
   stability: Stability = :neutral,  // stable air goes around peaks more than over them
   threshold: Speed = drift.default_threshold,  // the wind at which snow starts to drift
   width: Width = 72,  // of the maps, in characters
@@ -29,6 +30,7 @@ data Options {
 }
   where storm is none or (speed is none and from is none),
     "--storm can't be given with --speed or --from",
+    storm is not none or slab is none, "--slab can't be given without --storm",
     storm is not none or speed is not none, "--speed is needed",
     storm is not none or from is not none, "--from is needed"
 
@@ -38,6 +40,7 @@ Options is cli.Cli {
   speed as "--speed M/S",
   from as "--from DEGREES",
   storm as "--storm FILE",
+  slab as "--slab CM",
   stability as "--stability"
 }
 
@@ -80,7 +83,7 @@ fn run(options: Options) {
   output = {
     if options.storm is some(file) {
       winds = read_storm(file, options.stability)
-      report.write_storm(ground, named, winds, options.threshold, map_width)
+      report.write_storm(ground, named, winds, options.threshold, map_width, options.slab)
     } else {
       report.write(ground, named, options.forecast(), options.threshold, map_width)
     }

@@ -733,3 +733,60 @@ test "a storm's drift map shows the totals" with scenarios {
     expect shown[4].contains("█") and shown[4].ends_with("[█] 5+ cm")
   })
 }
+
+const ridge_slopes = """
+  slope West face: 90,10 180,10 180,50 90,50
+  slope Crest: 120,10 210,10 210,50 120,50
+  slope Apron: 330,10 420,10 420,50 330,50
+  slope Whole ridge: 0,10 420,10 420,50 0,50
+  """
+
+// A long westerly strips the west face, and then an easterly reloads it.
+const late_swing = """
+  2027-01-09 00:00 12 270
+  2027-01-10 12:00 10 90
+  2027-01-11 00:00 end
+  """
+
+test "a last column has the share of each slope that has a deep slab" with scenarios {
+  with_tool(() => {
+    expect run_storm(ridge_slopes, late_swing, "--slab 60 --no-maps") == CommandResult {
+      stdout: """
+        Storm     2027-01-09 00:00 to 2027-01-11 00:00
+        Ground    14 by 2 cells of 30 m, from 2000 to 2100 m high
+        Wind      6.3 to 21.3 m/s, at 10 m above the ground
+        Drifting  on 100% of the ground, where the wind reaches 5 m/s
+
+        Slope           Label    Top wind  Losing  Gaining  Deepest gain  Mean change  Fresh slab  Deep slab
+        S1 West face    scoured  21.3 m/s    100%       0%             -    -100.6 cm     15.0 cm         0%
+        S2 Crest        scoured  21.3 m/s    100%       0%             -    -107.8 cm           -         0%
+        S3 Apron        loading   9.8 m/s      0%     100%       22.5 cm     +13.9 cm     22.5 cm         0%
+        S4 Whole ridge  mixed    21.3 m/s     29%      71%       75.8 cm      -2.8 cm     75.8 cm        14%
+
+        """,
+    }
+  })
+}
+
+test "a deep slab is from 0.5 to 1000 cm, and needs a storm" with scenarios {
+  with_tool(() => {
+    for depth in ["0.5", "2.125", "1000"] {
+      expect run_storm(ridge_slopes, one_wind, "--slab {depth}").stdout.contains("Deep slab")
+    }
+
+    for depth in ["0.4", "0.499", "1000.001", "0", "-10"] {
+      expect run_storm(ridge_slopes, late_swing, "--slab {depth} --no-maps")
+        == failed(2, "--slab: has to be from 0.5 to 1000 cm (see --help)")
+    }
+
+    for depth in ["", "deep", "10cm", "2,5", "nan", "inf"] {
+      outcome = run_storm(ridge_slopes, late_swing, "--slab {depth}")
+      expect outcome.exit_code == 2 and outcome.stdout == "" and outcome.stderr.contains("--slab")
+    }
+
+    for forecast in ["--speed 12 --from 270 --no-maps", ""] {
+      expect run_command("ridge.asc places --slab 10 {forecast}")
+        == failed(2, "--slab can't be given without --storm (see --help)")
+    }
+  })
+}

@@ -2,7 +2,7 @@
 import unicode
 import ./aftermath
 import ./canvas { Width }
-import ./drift { Drift }
+import ./drift { DeepSlab, Drift }
 import ./findings
 import ./forecast { Forecast, Speed }
 import ./grid { Grid }
@@ -52,6 +52,7 @@ pub fn write_storm(
   storm: Storm,
   threshold: Speed,
   map_width: Width?,
+  deep_slab: DeepSlab? = none,
 ) -> Text {
   found = aftermath.of(ground, places, storm, threshold)
   heading = "Storm     {time_text(storm.start())} to {time_text(storm.end())}"
@@ -63,7 +64,7 @@ pub fn write_storm(
     sections.push(maps.drifting(found.drifts, ground, places, width, "cm"))
   }
 
-  if found.slopes.size > 0 { sections.push(storm_slope_table(found.slopes)) }
+  if found.slopes.size > 0 { sections.push(storm_slope_table(found.slopes, deep_slab)) }
   if found.lifts.size > 0 { sections.push(storm_lift_table(found.lifts)) }
   if places.limits.size > 0 {
     sections.push(hold_table(places, (at, _) => hold_times(found.lifts[at].holds)))
@@ -121,16 +122,20 @@ fn slope_table(outlooks: [SlopeOutlook]) -> Text {
   unicode.format_table(rows, [:left, :left, :right, :right, :right, :right]) + warnings(outlooks)
 }
 
-fn storm_slope_table(outlooks: [SlopeOutlook]) -> Text {
+fn storm_slope_table(outlooks: [SlopeOutlook], deep_slab: DeepSlab?) -> Text {
   var rows: List<List<Text>> = [slope_headings + ["Mean change", "Fresh slab"]]
+  if deep_slab is not none { rows[0].push("Deep slab") }
   for at, outlook in outlooks {
-    rows.push(
-      slope_row(at, outlook, "cm")
-        + ["{signed(outlook.mean_change())} cm", depth(outlook.deepest_slab(), "cm")]
-    )
+    var row = slope_row(at, outlook, "cm")
+      + ["{signed(outlook.mean_change())} cm", depth(outlook.deepest_slab(), "cm")]
+    if deep_slab is some(deep) {
+      row.push(area_share(outlook.patches, cell => cell.has_slab(deep)))
+    }
+
+    rows.push(row)
   }
 
-  unicode.format_table(rows, [:left, :left, :right, :right, :right, :right, :right, :right])
+  unicode.format_table(rows, [:left, :left, :right, :right, :right, :right, :right, :right, :right])
     + warnings(outlooks)
 }
 

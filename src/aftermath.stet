@@ -1,7 +1,7 @@
 // Everything that a storm's report says, before it's put into words.
 part proofs/aftermath
 
-import ./drift { Drift }
+import ./drift { DeepSlab, Drift }
 import ./footprint { Part }
 import ./forecast { Speed }
 import ./grid { Grid }
@@ -51,13 +51,22 @@ spec fn is_true_to(
   if outlook.label == :unchanged { not (is_windy and is_gaining) } else { is_windy }
 }
 
-pub fn of(ground: Terrain, places: Places, storm: Storm, threshold: Speed) -> Aftermath {
+pub fn of(
+  ground: Terrain,
+  places: Places,
+  storm: Storm,
+  threshold: Speed,
+  deep_slab: DeepSlab? = none,
+) -> Aftermath {
   claim if succeeds {
     result.slopes.size == places.slopes.size and result.lifts.size == places.lifts.size
   }
 
   claim if succeeds {
-    identical(result.slopes, slopes.assess(places.slopes, ground, result.drifts, threshold))
+    identical(
+      result.slopes,
+      slopes.assess(places.slopes, ground, result.drifts, threshold, deep_slab),
+    )
   }
 
   claim if succeeds {
@@ -119,7 +128,7 @@ pub fn of(ground: Terrain, places: Places, storm: Storm, threshold: Speed) -> Af
   }
 
   drifts = sums.map(total => total.drift)
-  outlooks = slopes.assess(places.slopes, ground, drifts, threshold)
+  outlooks = slopes.assess(places.slopes, ground, drifts, threshold, deep_slab)
   prove every at, slope in places.slopes {
     is_true_to(outlooks[at], footprint.of(slope, ground), storm, ground, threshold)
   } by {
@@ -131,6 +140,7 @@ pub fn of(ground: Terrain, places: Places, storm: Storm, threshold: Speed) -> Af
       storm,
       ground,
       threshold,
+      deep_slab,
     )
   }
 

@@ -54,7 +54,7 @@ pub fn write_storm(
   map_width: Width?,
   deep_slab: DeepSlab? = none,
 ) -> Text {
-  found = aftermath.of(ground, places, storm, threshold)
+  found = aftermath.of(ground, places, storm, threshold, deep_slab)
   heading = "Storm     {time_text(storm.start())} to {time_text(storm.end())}"
   var sections: List<Text> = [summary(heading, ground, found.drifts, found.weakest_wind, threshold)]
   if map_width is some(width) {

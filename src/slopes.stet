@@ -1,6 +1,6 @@
 // Labels each slope by what drifting does to it.
 import math
-import ./drift { Drift }
+import ./drift { DeepSlab, Drift }
 import ./footprint { Area, Part }
 import ./forecast { Speed }
 import ./grid { Grid }
@@ -25,7 +25,13 @@ pub fn doubt_where(patches: [Patch], passes: fn(Drift) -> Bool) -> i128 {
   patches.sum(patch => if passes(patch.drift) { i128(patch.area.doubt) } else { 0 })
 }
 
-pub fn label_of(patches: [Patch], threshold: Speed) -> Label {
+// Returns true if at least a quarter of the whole area has a deep slab.
+fn carries_slab(patches: [Patch], deep: DeepSlab) -> Bool {
+  covered = area_where(patches, cell => cell.has_slab(deep))
+  4 * (covered + doubt_where(patches, _ => true)) >= area_where(patches, _ => true)
+}
+
+pub fn label_of(patches: [Patch], threshold: Speed, deep_slab: DeepSlab? = none) -> Label {
   spec is_calm = every patch in patches { not (patch.drift.speed >= threshold) }
   spec lost = patches.sum(patch => if patch.drift.change <= -0.5 { patch.area.size } else { 0 })
   spec gained = patches.sum(patch => if patch.drift.change >= 0.5 { patch.area.size } else { 0 })
@@ -33,23 +39,39 @@ pub fn label_of(patches: [Patch], threshold: Speed) -> Label {
     if patch.drift.change <= -0.5 or patch.drift.change >= 0.5 { patch.area.doubt } else { 0 }
   })
 
-  // A slope is unchanged when the wind nowhere reaches the threshold.
-  claim if every patch in patches { patch.drift.speed < threshold } { result == :unchanged }
-  claim (result == :unchanged) == (is_calm or lost + gained == 0)
-  claim (result == :scoured)
-    == (not is_calm and lost > 0 and 5 * (lost + margin) >= 4 * (lost + gained))
-  claim (result == :loading)
-    == (not is_calm and gained > 0 and 5 * (gained + margin) >= 4 * (lost + gained))
+  spec whole = patches.sum(patch => patch.area.size)
+  spec whole_margin = patches.sum(patch => patch.area.doubt)
+  spec covered = patches.sum(patch => {
+    if deep_slab is some(deep) and patch.drift.slab >= deep { patch.area.size } else { 0 }
+  })
 
-  // The margin only settles ties. It never turns less than 79.99% into four fifths.
+  spec by_slab = not is_calm and covered > 0 and 4 * (covered + whole_margin) >= whole
+  spec by_totals = not is_calm and not by_slab
+
+  // A slope is unchanged when the wind nowhere reaches the threshold, however deep its slab is.
+  claim if every patch in patches { patch.drift.speed < threshold } { result == :unchanged }
+  claim (result == :unchanged) == (is_calm or (by_totals and lost + gained == 0))
+  claim (result == :scoured)
+    == (by_totals and lost > 0 and 5 * (lost + margin) >= 4 * (lost + gained))
+  claim (result == :loading)
+    == (by_slab or (by_totals and gained > 0 and 5 * (gained + margin) >= 4 * (lost + gained)))
+
+  // The margin only settles ties. It never turns less than 79.99% into four fifths, or less than
+  // 24.99% into a quarter.
   claim if result == :scoured { 10_000 * lost >= 7_999 * (lost + gained) }
-  claim if result == :loading { 10_000 * gained >= 7_999 * (lost + gained) }
+  claim if result == :loading {
+    (gained > 0 and 10_000 * gained >= 7_999 * (lost + gained)) or 10_000 * covered >= 2_499 * whole
+  }
+
+  // A slope with a deep slab on a quarter of its area is never called scoured or mixed.
+  claim if 4 * covered >= whole { result != :scoured and result != :mixed }
 
   // A windy slope that collects snow anywhere, however small the spot, is never passed off as
   // unchanged.
   claim if not is_calm and patches.any(patch => patch.drift.gains()) { result != :unchanged }
 
   if not patches.any(patch => patch.drift.speed >= threshold) { return :unchanged }
+  if deep_slab is some(deep) and carries_slab(patches, deep) { return :loading }
   losing = area_where(patches, cell => cell.loses())
   gaining = area_where(patches, cell => cell.gains())
   changing = losing + gaining
@@ -108,10 +130,12 @@ pub fn assess(
   ground: Terrain,
   drifts: Grid<Drift>,
   threshold: Speed,
+  deep_slab: DeepSlab? = none,
 ) -> List<SlopeOutlook> {
   claim result.size == slopes.size
   claim every at, outlook in result {
-    outlook.name == slopes[at].name and outlook.label == label_of(outlook.patches, threshold)
+    outlook.name == slopes[at].name
+      and outlook.label == label_of(outlook.patches, threshold, deep_slab)
   }
 
   claim every at, outlook in result {
@@ -120,7 +144,7 @@ pub fn assess(
 
   slopes.map(slope => {
     patches = patches_of(footprint.of(slope, ground), drifts)
-    SlopeOutlook { name: slope.name, label: label_of(patches, threshold), patches }
+    SlopeOutlook { name: slope.name, label: label_of(patches, threshold, deep_slab), patches }
   })
 }
 
@@ -135,12 +159,13 @@ pub proof fn covers_its_parts(
   ground: Terrain,
   drifts: Grid<Drift>,
   threshold: Speed,
+  deep_slab: DeepSlab?,
   outer: Size,
   inner: Size,
 ) {
   require outer < slopes.size, inner < slopes.size
 
-  claim if assess(slopes, ground, drifts, threshold) returns outlooks {
+  claim if assess(slopes, ground, drifts, threshold, deep_slab) returns outlooks {
     if footprint.of(slopes[outer], ground) returns whole
         and footprint.of(slopes[inner], ground) returns within {
       if every part in within {

@@ -88,12 +88,13 @@ proof fn follows_the_winds(
   storm: Storm,
   ground: Terrain,
   threshold: Speed,
+  deep_slab: DeepSlab?,
 ) {
   require has_top_winds(sums, storm, storm.periods.size, ground, threshold)
   require drifts.columns == sums.columns and drifts.rows == sums.rows
   require every at, total in sums.cells { identical(drifts.cells[at], total.drift) }
   require slopes.are_read_from(outlook.patches, parts, drifts)
-  require outlook.label == slopes.label_of(outlook.patches, threshold)
+  require outlook.label == slopes.label_of(outlook.patches, threshold, deep_slab)
 
   claim is_true_to(outlook, parts, storm, ground, threshold)
 

@@ -125,4 +125,42 @@ test "splitting a period changes nothing in the report" (lines: Lines, which: u8
   split = storm_of(lines, at, row(cut, lines[at].forecast()))
   expect report.write_storm(ground(), resort(), split, 5.0, 20)
     == report.write_storm(ground(), resort(), storm_of(lines), 5.0, 20)
+  expect report.write_storm(ground(), resort(), split, 5.0, 20, 2.0)
+    == report.write_storm(ground(), resort(), storm_of(lines), 5.0, 20, 2.0)
+}
+
+// Returns the words of each row in a report's table of slopes, and all of its other lines.
+fn slopes_and_rest(output: Str) -> (List<List<Text>>, List<Text>) {
+  var rows = List<List<Text>>(), rest = List<Text>()
+  for section in output.split_text("\n\n") {
+    for line in section.lines() {
+      if section.starts_with("Slope") and not line.starts_with("Warning") {
+        rows.push(line.words().map(word => "{word}"))
+      } else {
+        rest.push(line)
+      }
+    }
+  }
+
+  (rows, rest)
+}
+
+test "a deep slab adds a column, and otherwise only turns more slopes to loading as it shrinks" (
+  lines: Lines,
+  is_old_snow: Bool,
+) {
+  threshold: Speed = if is_old_snow { 10.0 } else { 5.0 }
+  winds = storm_of(lines)
+  (usual, rest) = slopes_and_rest(report.write_storm(ground(), resort(), winds, threshold, 20))
+  var labels = usual.map(words => words[2])
+  for deep in [1000.0, 8.0, 2.0, 0.5] {
+    shown = slopes_and_rest(report.write_storm(ground(), resort(), winds, threshold, 20, deep))
+    expect shown.1 == rest and shown.0.size == 4 and shown.0[0] == usual[0] + ["Deep", "slab"]
+    for at in 1..shown.0.size {
+      words = shown.0[at]
+      expect words[..2] == usual[at][..2] and words[3..words.size - 1] == usual[at][3..]
+      expect words[2] == labels[at] or words[2] == "loading"
+      labels[at] = words[2]
+    }
+  }
 }

@@ -23,8 +23,14 @@ fn on_map(corner: Vec2<F64>, site: Site) -> Point {
 
 fn drawn(corners: [Corner]) -> List<Vec2<F64>> { corners.map(((x, y)) => vec2(F64(x), F64(y))) }
 
-// Returns the words after the slope's name, and on the line of any warning.
-fn printed(corners: [Vec2<F64>], site: Site, drifts: [Drift]) -> List<Text> {
+// Returns the words after the slope's name, and on the line of any warning. With a deep slab, the
+// table is a storm's.
+fn printed(
+  corners: [Vec2<F64>],
+  site: Site,
+  drifts: [Drift],
+  deep_slab: DeepSlab? = none,
+) -> List<Text> {
   ground = Terrain {
     ..samples.shaped(4, 4, (_, _) => 0.0),
     corner: on_map(vec2(0.0, 0.0), site),
@@ -33,7 +39,13 @@ fn printed(corners: [Vec2<F64>], site: Site, drifts: [Drift]) -> List<Text> {
 
   slope = places.Place { name: "Bowl", points: corners.map(corner => on_map(corner, site)) }
   cells = grid.filled_by(4, 4, (column, row) => drifts[4 * row + column])
-  lines = slope_table(slopes.assess([slope], ground, cells, 5.0))
+  outlooks = slopes.assess([slope], ground, cells, 5.0, deep_slab)
+  lines = if deep_slab is none {
+    slope_table(outlooks)
+  } else {
+    storm_slope_table(outlooks, deep_slab)
+  }
+
   words = lines.cut_text("S1 Bowl").1 else panic("the slope has a row")
   words.words().map(word => "{word}")
 }
@@ -145,6 +157,54 @@ test "a slope is judged by all the ground inside its outline, and no other" (
   for drifts in List.filled_by(16, cell => only_in(cell)) + [varied] {
     expect printed(corners, site, drifts) == modeled(cell_areas, drifts)
   }
+}
+
+type Slab = Int where 0 <= it <= 3
+
+test "a deep slab is weighed by the ground inside the outline, and a quarter is enough" (
+  first: [Corner; 3],
+  more: [Corner?; 3],
+  site: Site,
+  weather: [(Breeze, Change, Slab); 16],
+) {
+  corners = drawn(first[..] + more.filter_map(corner => corner))
+  cell_areas = areas(corners)
+  if cell_areas.sum() < noise { return }
+  drifts = weather.map(((speed, change, slab)) => {
+    Drift { speed: F64(speed), change: F64(change), slab: F64(slab) }
+  })
+
+  usual = modeled(cell_areas, drifts)[0]
+  for deep in [0.5, 2.0, 2.001, 3.0, 1000.0] {
+    var covered = 0.0, is_windy = false
+    for at, area in cell_areas {
+      if area < noise { continue }
+      if drifts[at].slab >= deep { covered += area }
+      if drifts[at].speed >= 5.0 { is_windy = true }
+    }
+
+    is_loading = is_windy and covered >= 0.25 * cell_areas.sum() - noise
+    words = printed(corners, site, drifts, deep)
+    row = words[..words.find("Warning:") else words.size]
+    expect row[0] == if is_loading { "loading" } else { usual }
+    expect row[row.size - 1] == modeled_share(covered, cell_areas.sum())
+  }
+}
+
+test "exactly a quarter is enough, wherever the grid is, and a hair less isn't" {
+  (site, east) = (each(Site.all), each(0..4))
+
+  // Everything is losing, and one column of cells has a slab.
+  drifts = List.filled_by(16, at => {
+    Drift { speed: 9.0, change: -2.0, slab: if at % 4 == east { 10.0 } else { 0.0 } }
+  })
+
+  // A slanting band crosses all four columns. Then its edge is nicked in that column.
+  band = drawn([(0, 1), (12, 4), (12, 11), (0, 8)])
+  expect printed(band, site, drifts, 10.0)[0] == "loading"
+  (x, y) = (F64(3 * east), 1.0 + 0.75 * F64(east))
+  nick = [vec2(x + 1.0, y + 0.25), vec2(x + 1.5, y + 0.376), vec2(x + 2.0, y + 0.5)]
+  expect printed(band[..1] + nick[..] + band[1..], site, drifts, 10.0)[0] == "scoured"
 }
 
 type Weight = Int where 0 <= it <= 3

@@ -1,6 +1,6 @@
 #!/bin/sh
 # Runs the built program on 72 different hourly winds over 200 by 200 heights, and holds a lift's
-# holds to what those winds give alone.
+# holds to what those winds give alone. Then it runs a storm that leaves a deep slab.
 set -eu
 
 awk 'BEGIN {
@@ -44,3 +44,9 @@ echo '2027-01-12 00:00 no' | cat alone - | awk '
 ' > expected
 [ "$(wc -l < expected)" -eq 4 ] || { echo "expected a hold for each of four gales: $(cat alone)"; exit 1; }
 sed '1,/On hold$/d' out | diff expected -
+
+# A late wind from the east reloads the west slope, though all of it is losing in total.
+printf '2027-01-09 00:00 12 270\n2027-01-12 00:00 12 90\n2027-01-12 12:00 end\n' > swing
+"$PROGRAM" peak.asc places --storm swing --slab 2 > out
+row='^S1 West  *loading .* m/s  *100%  *0% .* 100%$'
+grep -q "$row" out || { echo "expected $row, but got: $(tail -n 14 out)"; exit 1; }

@@ -25,9 +25,22 @@ pub fn doubt_where(patches: [Patch], passes: fn(Drift) -> Bool) -> i128 {
   patches.sum(patch => if passes(patch.drift) { i128(patch.area.doubt) } else { 0 })
 }
 
+spec fn area_under(patches: [Patch], deep: DeepSlab) -> Int {
+  patches.sum(patch => if patch.drift.slab >= deep { patch.area.size } else { 0 })
+}
+
 // Returns true if at least a quarter of the whole area has a deep slab.
 fn carries_slab(patches: [Patch], deep: DeepSlab) -> Bool {
+  claim if result {
+    10_000 * area_under(patches, deep) >= 2_499 * patches.sum(patch => patch.area.size)
+  }
+
+  claim result
+    == (4 * (area_under(patches, deep) + patches.sum(patch => patch.area.doubt))
+      >= patches.sum(patch => patch.area.size))
+
   covered = area_where(patches, cell => cell.has_slab(deep))
+  prove 10_000 * patches.sum(patch => patch.area.doubt) <= patches.sum(patch => patch.area.size)
   4 * (covered + doubt_where(patches, _ => true)) >= area_where(patches, _ => true)
 }
 
@@ -41,9 +54,7 @@ pub fn label_of(patches: [Patch], threshold: Speed, deep_slab: DeepSlab? = none)
 
   spec whole = patches.sum(patch => patch.area.size)
   spec whole_margin = patches.sum(patch => patch.area.doubt)
-  spec covered = patches.sum(patch => {
-    if deep_slab is some(deep) and patch.drift.slab >= deep { patch.area.size } else { 0 }
-  })
+  spec covered = if deep_slab is some(deep) { area_under(patches, deep) } else { 0 }
 
   spec by_slab = not is_calm and covered > 0 and 4 * (covered + whole_margin) >= whole
   spec by_totals = not is_calm and not by_slab
@@ -175,5 +186,35 @@ pub proof fn covers_its_parts(
           and not (outlooks[inner].deepest_gain() > outlooks[outer].deepest_gain())
       }
     }
+  }
+}
+
+// A deep slab changes nothing about a slope but its label. All its numbers come from its patches.
+pub proof fn keeps_the_numbers(
+  slopes: [Place],
+  ground: Terrain,
+  drifts: Grid<Drift>,
+  threshold: Speed,
+  deep: DeepSlab,
+) {
+  claim if assess(slopes, ground, drifts, threshold, none) returns plain
+      and assess(slopes, ground, drifts, threshold, deep) returns outlooks {
+    outlooks.size == plain.size and every at, outlook in outlooks {
+      outlook.name == plain[at].name and identical(outlook.patches, plain[at].patches)
+    }
+  }
+}
+
+// A slope that's loading with one deep slab is loading with any smaller one.
+pub proof fn loads_with_a_smaller_slab(
+  patches: [Patch],
+  threshold: Speed,
+  deep: DeepSlab,
+  smaller: DeepSlab,
+) {
+  require smaller <= deep
+
+  claim if label_of(patches, threshold, deep) == :loading {
+    label_of(patches, threshold, smaller) == :loading
   }
 }

@@ -33,6 +33,7 @@ The report ends like this:
   0.1 to 200 m/s, with one decimal at most.
 - **`--speed`** in m/s, at 10 m above open ground, and **`--from`** in degrees clockwise from north.
 - **`--storm FILE`** takes the place of those two, as shown below.
+- **`--slab CM`**, with `--storm`, is the depth of slab that you count as deep, from 0.5 to 1000 cm.
 - **`--stability`** is `unstable`, `neutral` (the default), `stable` or `very-stable`.
 - **`--threshold`** is the wind at which snow starts to drift. The default, 5 m/s, suits fresh, dry snow.
 - **`--width`** sets the maps' width, and **`--no-maps`** leaves them out.
@@ -120,12 +121,35 @@ The report ends like this:
   the earliest period with the highest forecast speed.
 - **Fresh slab** is the slope's deepest at the end. A cell's slab starts at 0, and each period adds its
   gain or takes its loss, never going below 0. So **a slope that's stripped and then reloaded can carry a
-  slab whatever its label says,** and one that's deeper than its Deepest gain.
+  slab whatever its label says,** and one that's deeper than its Deepest gain. `--slab` brings that
+  into the labels.
 - **Lifts.** A lift's row is from the earliest period with its strongest crosswind, as printed, and When is
   that period's start. Periods on hold that follow one another make one hold.
 
 On four cores, 72 different hourly winds on 200 by 200 heights take about 11 seconds and 80 MB. A longer
 storm takes more time, but keeps no more grids: 200 winds took 29 seconds and about the same memory.
+
+### Deep slabs
+Fresh slab may be just one cell. To see how much of each slope is left with a deep slab, say what's deep:
+
+    tmp/skiwind example/mountain.asc example/places.txt --storm example/storm.txt --slab 10
+
+The slopes' table gets a last column, and South Spur is now loading:
+
+    Slope          Label      Top wind  Losing  Gaining  Deepest gain  Mean change  Fresh slab  Deep slab
+    S1 West Face   mixed      26.0 m/s     35%      61%        8.0 cm      -2.8 cm     13.3 cm        25%
+    S2 East Bowl   loading    22.6 m/s      0%     100%       38.3 cm     +12.9 cm     38.3 cm        50%
+    S3 South Spur  loading    29.8 m/s     56%      43%       38.5 cm      -3.1 cm     38.5 cm        42%
+    S4 Nursery     unchanged  13.4 m/s      0%       0%             -       0.0 cm           -         0%
+
+- **Deep slab** is the share of the slope's whole area whose slab at the storm's end is at least that
+  depth, before any rounding. It's weighed and printed as Losing and Gaining are.
+- **A slope is loading if that share is at least a quarter,** whatever its totals say. With less, it keeps
+  its usual label. This goes by the share itself, so West Face's 24.7% prints as 25% but isn't enough.
+- **A calm slope is still unchanged,** however deep a slab blows onto it. Its share is shown, and so is
+  the warning.
+
+Nothing else in the report changes.
 
 ## What's proved, checked and tested
 **Proved,** for any run that ends with a report
@@ -151,9 +175,15 @@ storm takes more time, but keeps no more grids: 200 winds took 29 seconds and ab
   0.01 is room for rounding, and the proof covers grids of up to 100,000 cells a side and winds of up to
   1000 m/s. Placing the lift on the grid, its direction, and the crosswind's side and distance are only
   tested. In a storm, this is proved of each period's crosswind.
-- **A storm's labels** follow the same table, on the totals. A slope is unchanged if no period's own wind
-  reaches the threshold in any of its cells. If one does, and a cell's total is gaining, it isn't. The
-  totals themselves, the top wind's number, the mean change and the slabs are only tested.
+- **A storm's labels** follow the same table, on the totals, but for deep slabs. A slope is unchanged if
+  no period's own wind reaches the threshold in any of its cells. If one does, and a cell's total is
+  gaining, it isn't. The totals themselves, the top wind's number, the mean change and the slabs are only
+  tested.
+- **Deep slabs.** A slope with a deep slab on a quarter of its area is never scoured or mixed, and is
+  loading unless it's calm. The allowance never lets less than 24.99% pass for a quarter, and a slope with
+  less is labeled by its totals. For the same totals and slabs, `--slab` changes nothing about a slope but
+  its label, and one that's loading is loading with any smaller depth. That `--slab` leaves the totals,
+  the slabs and the rest of the report alone is only tested, and so is the printed share.
 - **A storm's holds.** At every moment of a period, a lift is in a hold just if it has a limit, and that
   period's wind alone gives a crosswind that reaches it, as printed. The holds are in time order, within
   the storm, and have a break between them. No period has a stronger crosswind, as printed, than the
@@ -178,7 +208,8 @@ The proofs stop at the numbers and labels. Printing them is only tested.
   ground has no exact solution to compare with.
 - That cropping the grid closer, where the ground beyond is level with its edge, changes the wind by less
   than 5% of the forecast speed, on smooth mountainsides. On a tiny, rough grid it can be more.
-- A slope's row in the table, against a separate model of the ground inside its outline.
+- A slope's row in the table, and its share of deep slab, against a separate model of the ground inside
+  its outline.
 - A line's cells, against an exact model, whichever points it's drawn with, and in large coordinates.
 - That level ground drifts just if the forecast reaches the threshold, on speeds of up to 12 decimals.
 - That drifting only moves snow, and never takes it from a calm cell.

@@ -153,45 +153,41 @@ Nothing else in the report changes.
 
 ## What's proved, checked and tested
 **Proved,** for any run that ends with a report
-- **Flows.** The flow through every ground face is zero. What enters a cell of air leaves it, exactly,
-  and two neighbors agree on the face between them. These hold because the flows are whole numbers, and
-  each vertical one is worked out from the sides below it. That the reported wind agrees with them is
-  checked on every run, and it's proved that the solver hands over no wind that hasn't passed that check.
-- **Labels.** Each slope in the list gets exactly one label, which follows the table above. It's judged
-  by at least one cell, and by the wind and snow that were worked out for each of its cells. So it's
-  unchanged if the wind in all of them is below the threshold, where a wind within half a millionth of a
-  m/s of the forecast speed counts as that speed. An allowance for rounded coordinates settles a tie, but
-  never lets less than 79.99% pass for four fifths. Finding a slope's cells and its area in each is only
-  tested, and so are the wind and the snow themselves.
-- **Top wind and deepest gain** are the greatest in any of a slope's cells, so they're at least those of
-  any slope whose cells it has. That it has all the cells of an area inside it is only tested.
+- **Air.** None flows through a face marked as ground. What enters a cell of air leaves it, exactly, and
+  two neighbors agree on the flow between them. No wind is reported until it has been checked against
+  those flows, as described below.
 - **Heights.** A grid that's accepted has as many heights as its `ncols` and `nrows` say, and each cell
   has the number from its own place in the file. Each is from -500 to 9000, and none is the header's
   `NODATA_value`. No report is written for a grid with a step over the limit above, give or take 1e-11 m
-  for rounding, and the check of the steps refuses no other grid. Reading the corner and the cell size,
-  refusing uneven rows, the messages, and that a good file is accepted, are only tested.
-- **Crosswinds.** No point of a lift has a crosswind more than 0.01 m/s above the reported one, and some
-  point has that one. That's for the wind 10 m above the ground, blended between the cells' centers. The
-  0.01 is room for rounding, and the proof covers grids of up to 100,000 cells a side and winds of up to
-  1000 m/s. Placing the lift on the grid, its direction, and the crosswind's side and distance are only
-  tested. In a storm, this is proved of each period's crosswind.
-- **A storm's labels** follow the same table, on the totals, but for deep slabs. A slope is unchanged if
-  no period's own wind reaches the threshold in any of its cells. If one does, and a cell's total is
-  gaining, it isn't. The totals themselves, the top wind's number, the mean change and the slabs are only
-  tested.
-- **Deep slabs.** A slope with a deep slab on a quarter of its area is never scoured or mixed, and is
-  loading unless it's calm. The allowance never lets less than 24.99% pass for a quarter, and a slope with
-  less is labeled by its totals. For the same totals and slabs, `--slab` changes nothing about a slope but
-  its label, and one that's loading is loading with any smaller depth. That `--slab` leaves the totals,
-  the slabs and the rest of the report alone is only tested, and so is the printed share.
-- **A storm's holds.** At every moment of a period, a lift is in a hold just if it has a limit, and that
-  period's wind alone gives a crosswind that reaches it, as printed. The holds are in time order, within
-  the storm, and have a break between them. No period has a stronger crosswind, as printed, than the
-  lift's row. Rounding a crosswind to what's printed, and reading the limits, are only tested.
-- **Splitting a period** in two, with the same wind, builds the very same list of periods, and the report
-  sees only that list. Reading the periods from the storm's file is only tested.
+  for rounding, and that check refuses no other grid. Reading the corner and the cell size,
+  refusing uneven rows, and accepting a good file are only tested.
+- **Labels.** Each slope gets exactly one label, by the table above, from the wind and snow in its own
+  cells. It has at least one cell. The allowance for rounded coordinates never lets less than 79.99% pass
+  for four fifths. In a storm, the table is applied to the totals, unless a deep slab decides the label.
+- **Calm slopes.** A slope is unchanged if it's calm: the wind is below the threshold in all its cells,
+  and in every period of a storm. If it isn't calm, and any cell is gaining, it's never unchanged. A wind
+  within half a millionth of a m/s of the forecast speed counts as that speed.
+- **Deep slabs.** A slope with a deep slab on a quarter of its area is loading, unless it's calm, and so
+  is never scoured or mixed. With less than 24.99%, it keeps its usual label. Given the same totals and
+  slabs, `--slab` changes only a slope's label, and a slope that's loading with one depth is loading with
+  any smaller one. That it leaves the totals, the slabs and the rest of the report alone is only tested.
+- **Top wind and deepest gain** are the greatest in any of a slope's cells. So they're at least those of
+  any other slope whose cells it has.
+- **Crosswinds.** Some point of a lift has the crosswind that's found, and none has more than 0.01 m/s
+  above it. The table then rounds it to a tenth, so it may print up to 0.06 m/s too low. This holds for
+  each period of a storm too, on grids of up to 100,000 cells a side and in winds of up to 1000 m/s.
+- **A storm's holds** cover exactly the periods whose wind, run alone, puts the lift on hold. They're in
+  time order, within the storm, and have a break between them. No period has a stronger crosswind, as
+  printed, than the lift's row. The `yes` or `no` for a single forecast is only tested.
+- **Splitting a period** in two, with the same wind, gives the very same storm, and so the same report.
 
-The proofs stop at the numbers and labels. Printing them is only tested.
+These proofs cover the judging, but not what goes in or comes out. All of this is only tested:
+- Reading the options, the places, the limits and the storm's file, and handing them to the proved code.
+- Finding a slope's cells and its area in each, and a lift's place and direction on the grid.
+- Working out the smallest change, the wind at 10 m, the drifting, and a storm's totals, slabs and
+  top winds.
+- The printed shares, the mean change, and a crosswind's side, distance and When.
+- Rounding and printing the report, and the messages.
 
 **Checked on every run.** If either check fails, there's no report.
 - The equations for the smallest change are solved, in every cell, to a millionth of the forecast wind.
@@ -199,7 +195,7 @@ The proofs stop at the numbers and labels. Printing them is only tested.
   ten-thousandth of the forecast wind plus the rounding of the flows. The report's horizontal wind is
   read from those same flows.
 
-**Only tested**
+**Only tested,** in more detail
 - That those equations give the smallest change, against a separate model built from the cells' shapes,
   on grids of up to a thousand heights. The model shares the solver's cells, and so its lid and sides.
 - Turning the flows into the wind at 10 m. It's within 1% of the forecast speed of the exact solutions

@@ -62,3 +62,72 @@ README.md or NOTES.md names each of these gaps. All were tried on the example mo
 - One hill at cells of 100 m down to 4 m, whose answers converge. Cliffs of up to 400 m, grids of 1 by 1
   and 20,000 by 1, and cells of 0.1 m and 100 km.
 - An outline of 100,000 points (0.5 s), and 2,000 slopes on a million heights (12 s).
+
+## 2027-01-09, of 29ed7e1
+A second look, at what the review above left out. The code hasn't changed, so its two bugs still stand.
+
+### Bugs
+**1. Beside a sheer cliff the wind isn't the smallest change, and fine cells make it worse.** A lift that
+should be on hold isn't, and a calm slope is loading. The input is a 100 m cliff across level ground, in
+cells of 1 m, as a laser survey gives. The lift runs 10 m behind the rim.
+
+    awk -v c=1 'BEGIN { print "ncols", 2000/c, "\nnrows", 100/c, "\nxllcorner 0\nyllcorner 0\ncellsize", c
+      for (y = 0; y < 100; y += c) { for (x = c/2; x < 2000; x += c)
+        printf "%d ", (x < 1000 ? 2000 : 2100)
+        print "" } }' > tmp/cliff.asc
+    printf '%s\n' 'slope Foot: 950,20 990,20 990,80 950,80' \
+      'lift Rim: 1010,20 1010,80' 'limit Rim: 15' > tmp/cliff.txt
+    tmp/main tmp/cliff.asc tmp/cliff.txt --speed 10 --from 270 --no-maps
+
+- Right: the first row below, by NOTES.md's rules 3 and 5. In neutral air the smallest change is potential
+  flow, which is known exactly for a step of height H. With ζ in the upper half plane, the place is
+  (H/π)(√(ζ²−1) + arcosh ζ), and the speed is 10 |√((ζ−1)/(ζ+1))|. A separate solver on rectangular cells
+  agreed with that to 0.1 m/s.
+- Seen: the other rows, by changing `c`, with exit code 0 and no word about the cliff. Below 5 m, each
+  finer grid is further from the answer. README.md says that rough ground is untested, but not that it's
+  this far off.
+
+  | | Foot's top wind | Foot's label | Rim's crosswind | On hold |
+  |-|-|-|-|-|
+  | **Exact** | 3.7 m/s | unchanged | 16.5 m/s | yes |
+  | Cells of 5 m | 5.5 | **loading** | 16.1 | yes |
+  | Cells of 2 m | 6.5 | **loading** | 14.9 | **no** |
+  | Cells of 1 m | 7.1 | **loading** | 13.9 | **no** |
+
+- It takes a nearly vertical face. Rim's crosswind is 0.8 m/s low at 88°, and right to 0.1 at 85°. But the
+  cliff needn't be high: 10 m from the foot of a 30 m one, the wind is 6.4 m/s where it should be 3.6.
+
+**2. A cliff on a large grid takes up to two minutes.** This is the lesser bug.
+
+    awk -v H=300 'BEGIN { print "ncols 1000\nnrows 1000\nxllcorner 0\nyllcorner 0\ncellsize 1"
+      for (y = 999.5; y > 0; y--) { for (x = 0.5; x < 1000; x++)
+        printf "%.2f ", 2000 + 0.3*x + (x + 0.3*y + 40*sin(y/60) > 650 ? H : 0)
+        print "" } }' > tmp/wall.asc
+    tmp/main tmp/wall.asc --speed 10 --from 270 --stability very-stable --no-maps
+
+- Right: README.md says that a million heights take about 10 seconds. With `H=0`, these take 8.
+- Seen: **2 min 8 s** on four cores, and 66 s in neutral air. With `H=100`, it's 76 s and 37 s. I haven't
+  shown that it can be done faster, so it may be README.md that has to change.
+
+### For the owner to decide
+README.md or NOTES.md names each of these gaps. All were tried on the example mountain, at 9 m/s from 270°,
+and none gives a warning.
+- **A grid that's cropped to a lift can take it off hold.** With a limit of 14, Summit Express is on hold at
+  14.2 m/s. Keep just x from 1400 to 2000 and y from 100 to 1550, and it's 12.1 and `no`. With 300 m to
+  spare east, west and north, it's 13.3. README.md's advice on cropping names only slopes and top winds.
+- **Swapping `ncols` and `nrows` scrambles the mountain,** since rows may wrap. Each of the file's 48 lines
+  has 72 heights, but `ncols 48` and `nrows 72` are accepted. That lift then has 9.1 m/s and `no`, and East
+  Bowl's deepest gain falls from 16.1 to 1.1 cm/day.
+- **An outline whose points are pasted twice is judged by its rim alone,** since it encloses nothing.
+  `1400,500 1800,500 1800,1100 1400,1100` is loading, but mixed when it's given twice on its line. That
+  changed the labels of 110 of 570 rectangles.
+
+### Also tried, with nothing wrong
+- Straight ramps of 35° to 80°, in neutral to very stable air, against exact solutions: within 0.9 m/s of
+  them in a wind of 10. A wind along a smooth 60° face is left alone, at 0°, 20° and 45° to the grid.
+- 150 drawn rough mountains, each turned, mirrored, and moved to UTM with `XLLCENTER`: the same tables.
+  Their maps drew at widths from 10 to 1000. On 200 other grids, a key was within a character of its ground.
+- A million rough heights at 1 m and 5 m, and a million in whole meters: none refused, in 7 to 26 s.
+- Level ground at just the threshold, on grids of up to a million heights and 20,000 a side.
+- The example grid cut short by 1 to 8 bytes, each file joined to itself, files in the wrong order, a link,
+  a folder, UTF-16, a closed output, and the report piped back in as a grid.

@@ -177,10 +177,15 @@ test "a gap that's marked -999 is refused, though the header doesn't say so" wit
 // A row of 30 m cells across a ridge, whose crest is 165 m from its west edge.
 const ridge_row = "2000 2010 2030 2055 2080 2100 2080 2055 2035 2020 2010 2005 2000 2000\n"
 
-// Runs a westerly of 5 m/s over a grid that has a line for each row.
-fn run_on(rows: Str, cell_size: Int) -> CommandResult {
+// Writes a grid that has a line for each row.
+fn write_ground(rows: Str, cell_size: Int) {
   size = "ncols {rows.lines()[0].words().count()}\nnrows {rows.lines().size}"
   write_file("ground.asc", "{size}\nxllcorner 0\nyllcorner 0\ncellsize {cell_size}\n{rows}")
+}
+
+// Runs a westerly of 5 m/s over such a grid.
+fn run_on(rows: Str, cell_size: Int) -> CommandResult {
+  write_ground(rows, cell_size)
   run_command("ground.asc --speed 5 --from 270 --no-maps")
 }
 
@@ -930,5 +935,119 @@ test "a deep slab makes mixed slopes loading, and leaves the lifts' tables alone
 
           """,
       }
+  })
+}
+
+fn run_places(rows: Str, cell_size: Int, places: Str, options: Str) -> CommandResult {
+  write_ground(rows, cell_size)
+  write_file("places", places)
+  run_command("ground.asc places {options} --no-maps")
+}
+
+test "the report ends with a warning for each place that's near a cliff" with scenarios {
+  rows = "{"2000 ".repeat(15)}{"2050 ".repeat(15)}\n".repeat(3)
+  places = """
+    lift Rim: 165,5 165,25
+    limit Rim: 15
+    slope Foot: 120,0 140,0 140,30 120,30
+    slope Beyond: 10,0 40,0 40,30 10,30
+    slope Just in reach: 10,0 40.5,0 40.5,30 10,30
+    lift Far tow: 295,5 260,25
+    lift Across: 5,5 295,25
+    """
+  with_tool(() => {
+    expect run_places(rows, 10, places, "--speed 10 --from 270") == CommandResult {
+      stdout: """
+        Forecast  10 m/s from 270°, in neutral air
+        Ground    30 by 3 cells of 10 m, from 2000 to 2050 m high
+        Wind      4.1 to 14.8 m/s, at 10 m above the ground
+        Drifting  on 93% of the ground, where the wind reaches 5 m/s
+
+        Slope             Label      Top wind  Losing  Gaining  Deepest gain
+        S1 Foot           unchanged   4.6 m/s      0%     100%    3.4 cm/day
+        S2 Beyond         loading     8.7 m/s      0%      67%    1.1 cm/day
+        S3 Just in reach  loading     8.7 m/s      0%      67%    1.4 cm/day
+        Warning: no snow drifts on Foot, but some blows in and settles there.
+
+        Lift        Strongest crosswind  From      Where
+        L1 Rim                 14.6 m/s  the left  10 m of 20 m
+        L2 Far tow              5.4 m/s  the left  40 m of 40 m
+        L3 Across               1.0 m/s  the left  160 m of 291 m
+
+        Lift       Limit  On hold
+        L1 Rim  15.0 m/s  no
+
+        Warning: S1 Foot is near a cliff, so its wind may be far off.
+        Warning: S3 Just in reach is near a cliff, so its wind may be far off.
+        Warning: L1 Rim is near a cliff, so its wind may be far off.
+        Warning: L3 Across is near a cliff, so its wind may be far off.
+
+        """,
+    }
+  })
+}
+
+test "a storm warns of cliffs too, at a slant to the grid, and only along a lift's own line"
+    with scenarios {
+  // The tower in the southwest is a cliff. The knoll is just two cell widths high, so it isn't.
+  level = "{"2000 ".repeat(12)}\n"
+  knoll = "{"2000 ".repeat(10)}2020 2000\n"
+  tower = "2000 2025 {"2000 ".repeat(10)}\n"
+  places = """
+    slope Aslant: 50,50 60,50 60,60 50,60
+    slope Further: 60,50 70,50 70,60 60,60
+    slope Knoll: 90,70 120,70 120,100 90,100
+    lift Around: 5,85 85,85 85,5
+    lift Aslant: 45,95 45,65
+    """
+  with_tool(() => {
+    write_file(
+      "storm",
+      "2027-01-09 00:00 10 250\n2027-01-09 12:00 8 180 stable\n2027-01-10 00:00 end\n",
+    )
+    rows = "{level}{knoll}{level.repeat(6)}{tower}{level}"
+    expect run_places(rows, 10, places, "--storm storm") == CommandResult {
+      stdout: """
+        Storm     2027-01-09 00:00 to 2027-01-10 00:00
+        Ground    12 by 10 cells of 10 m, from 2000 to 2025 m high
+        Wind      7.2 to 11.1 m/s, at 10 m above the ground
+        Drifting  on 100% of the ground, where the wind reaches 5 m/s
+
+        Slope       Label      Top wind  Losing  Gaining  Deepest gain  Mean change  Fresh slab
+        S1 Aslant   unchanged   9.9 m/s      0%       0%             -      +0.5 cm           -
+        S2 Further  unchanged   9.9 m/s      0%       0%             -      +0.4 cm           -
+        S3 Knoll    scoured    10.8 m/s     78%      11%        0.5 cm      -1.4 cm      0.8 cm
+
+        Lift       Strongest crosswind  From       Where           When
+        L1 Around              9.4 m/s  the right  120 m of 160 m  2027-01-09 00:00
+        L2 Aslant              9.4 m/s  the right  0 m of 30 m     2027-01-09 00:00
+
+        Warning: S1 Aslant is near a cliff, so its wind may be far off.
+        Warning: L2 Aslant is near a cliff, so its wind may be far off.
+
+        """,
+    }
+  })
+}
+
+test "a step of exactly 5 m isn't a cliff, though rounding makes it a little more" with scenarios {
+  rows = "{"2043.3 ".repeat(3)}{"2048.3 ".repeat(14)}{"2053.4 ".repeat(3)}\n".repeat(2)
+  places = "slope Low step: 0,0 12,0 12,4 0,4\nslope High step: 28,0 40,0 40,4 28,4\n"
+  with_tool(() => {
+    expect run_places(rows, 2, places, "--speed 10 --from 270") == CommandResult {
+      stdout: """
+        Forecast  10 m/s from 270°, in neutral air
+        Ground    20 by 2 cells of 2 m, from 2043 to 2053 m high
+        Wind      9.0 to 10.9 m/s, at 10 m above the ground
+        Drifting  on 100% of the ground, where the wind reaches 5 m/s
+
+        Slope         Label    Top wind  Losing  Gaining  Deepest gain
+        S1 Low step   scoured  10.0 m/s     83%       0%             -
+        S2 High step  scoured  10.9 m/s    100%       0%             -
+
+        Warning: S2 High step is near a cliff, so its wind may be far off.
+
+        """,
+    }
   })
 }

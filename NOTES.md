@@ -10,7 +10,9 @@
 ## Rules that must always hold
 1. Air never passes through a face marked as ground.
 2. No air is created or lost: what enters a cell of air leaves it.
-3. The wind is the smallest change to the forecast that keeps rules 1 and 2.
+3. The wind is the smallest change to the forecast that keeps rules 1 and 2. Near a cliff, it can be far
+   from that. In stable air the error reaches beyond rule 15's warnings, and a gentler sharp edge on
+   coarse cells gets none.
 4. Each slope gets exactly one label: scoured, loading, mixed or unchanged.
 5. A slope is unchanged when the wind nowhere on it reaches the drifting threshold, even if snow
    blows onto it from elsewhere. In a storm, that means in any period, and however deep its slab is.
@@ -27,6 +29,7 @@
     mixed. It's loading, unless rule 5 makes it unchanged.
 13. Giving `--slab` changes no number that the report has without it.
 14. If a slope is loading with one `--slab`, it's loading with any smaller one.
+15. Every place near a cliff gets exactly one warning that says so, and no other place does.
 
 ## Other rules
 - Before it's changed, the forecast wind is the same at every height. Level ground leaves it as it is.
@@ -44,6 +47,7 @@
   9000 m, as the usual gap markers are.
 - Steps are looked at last, so a grid's other faults are reported first. The message names the first
   step in the file, and quotes its heights as they're written. The limit allows 1e-11 m for rounding.
+- A cliff's least step and its reach each allow 1e-10 m for rounding.
 - A line of any file may end with LF, CR LF or a bare CR.
 - A grid's rows may wrap over lines. But if it has as many lines as rows, each must have `ncols` heights.
 - Cells are from 0.1 m to 100 km wide, which refuses a grid in degrees. Speeds are from 0 to 200 m/s.

@@ -45,7 +45,7 @@ goes unnoticed.** Sea at 0 m is ground.
 
 It exits with 1 if a file is refused, 2 for a wrong option or a file that can't be read, and 3 if the
 report couldn't be written. On four cores, 200 by 200 heights take under a second, and a million take
-about 10 seconds and 1.1 GB.
+about 10 seconds and 1.1 GB. A high cliff on fine cells can make that two minutes.
 
 ## Reading the report
 A slope has every cell of which its outline encloses some area, but not one that it only touches. The
@@ -79,6 +79,21 @@ tiny grid can also understate the top wind by a few percent.
 
 Every span of a lift counts, however short. So **a stray point can overstate the crosswind,** by making
 a span that runs across the line.
+
+### Cliffs
+The grid can't show a cliff's face, so **near a cliff, the wind can be far from the smallest change.** At
+10 m/s, a lift 10 m behind the rim of a 100 m cliff shows 13.9 m/s in 1 m cells, where the exact answer
+is 16.5. Finer cells can make it worse. So the report ends with a warning for each place that's near one,
+slopes first, and so does a storm's:
+
+    Warning: L1 Rim is near a cliff, so its wind may be far off.
+
+- **A cliff** is two cells that share a side and differ by more than 5 m, and also by more than two cell
+  widths.
+- **A place is near it** if one of its cells is at most twice that step from either of the two, from center
+  to center on the map. A lift's cells are those in which it runs for some length, as a line's are.
+- **A place with no warning can still be off.** In stable air the error reaches beyond the warnings, and a
+  gentler sharp edge on coarse cells gets none.
 
 ## A whole storm
 Each line of a storm has a time, a speed, a direction and, if it isn't `--stability`'s, a stability. Its
@@ -200,8 +215,9 @@ These proofs cover the judging, but not what goes in or comes out. All of this i
   on grids of up to a thousand heights. The model shares the solver's cells, and so its lid and sides.
 - Turning the flows into the wind at 10 m. It's within 1% of the forecast speed of the exact solutions
   for a long ridge and for round hills, with the wind at a slant to the grid, in each stability, and on
-  slopes of up to 35° in neutral air. Those hills are smooth, and at least 20 cells across. Rougher
-  ground has no exact solution to compare with.
+  slopes of up to 35° in neutral air. Those hills are smooth, and at least 20 cells across. No test
+  compares rougher ground with an exact solution, and beside a cliff the wind is known to be off.
+- Which places get a cliff's warning, against an exact model, with steps and distances that tie.
 - That cropping the grid closer, where the ground beyond is level with its edge, changes the wind by less
   than 5% of the forecast speed, on smooth mountainsides. On a tiny, rough grid it can be more.
 - A slope's row in the table, and its share of deep slab, against a separate model of the ground inside

@@ -1,12 +1,8 @@
 // Holds a report's warnings to a slow model of the cliffs. The model works in whole millimeters, so
 // it's exact where the program has to allow for rounding.
-import ./footprint
 import ./forecast { Forecast }
-import ./outline { Cell }
-import ./places { Place }
 import ./report
 import ./storm
-import ./terrain { Terrain }
 
 const columns = 11
 const rows = 8

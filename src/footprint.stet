@@ -30,7 +30,7 @@ pub fn of(slope: Place, ground: Terrain) -> List<Part> {
   corners = slope.points.map(point => ground.in_cells(point) + vec2(0.5, 0.5))
   parts = enclosed(borders.around(corners), ground.blur())
   if parts.size > 0 { return parts }
-  track.cells(corners, ground).map(cell => Part { cell, area: whole })
+  track.cells(slope.points + [slope.points[0]], ground).map(cell => Part { cell, area: whole })
 }
 
 // What the borders in one cell add to the area of that cell, and of each one further east.

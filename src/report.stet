@@ -2,6 +2,7 @@
 import unicode
 import ./aftermath
 import ./canvas { Width }
+import ./cliffs
 import ./drift { DeepSlab, Drift }
 import ./findings
 import ./forecast { Forecast, Speed }
@@ -43,7 +44,7 @@ pub fn write(
     }))
   }
 
-  sections.join("\n")
+  sections.join("\n") + cliff_warnings(places, ground)
 }
 
 pub fn write_storm(
@@ -70,7 +71,7 @@ pub fn write_storm(
     sections.push(hold_table(places, (at, _) => hold_times(found.lifts[at].holds)))
   }
 
-  sections.join("\n")
+  sections.join("\n") + cliff_warnings(places, ground)
 }
 
 fn summary(
@@ -217,6 +218,16 @@ fn hold_table(places: Places, answers: fn(Int, Limit) -> List<Text>) -> Text {
   }
 
   unicode.format_table(rows, [:left, :right, :left])
+}
+
+// Returns a blank line and a warning for each place that's near a cliff, or nothing if none is.
+fn cliff_warnings(places: Places, ground: Terrain) -> Text {
+  near = cliffs.nearby(places, ground)
+  names = near.slopes.map(at => "{maps.slope_key(at)} {places.slopes[at].name}")
+    + near.lifts.map(at => "{maps.lift_key(at)} {places.lifts[at].name}")
+  if names.is_empty() { return "" }
+  "\n"
+    + names.map(name => "Warning: {name} is near a cliff, so its wind may be far off.\n").join("")
 }
 
 test "a share is rounded, but never to none or all" {

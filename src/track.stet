@@ -1,22 +1,22 @@
-// Finds the cells in which an outline runs for some length, however short. A cell that it only
-// touches doesn't count. Points are given in cells, whose edges are at whole numbers.
+// Finds the cells in which a line runs for some length, however short. A cell that it only touches
+// doesn't count. Here a cell's edges are at whole numbers.
 import vectors { Vec2, vec2 }
 import ./outline { Cell }
-import ./terrain { Terrain }
+import ./terrain { Point, Terrain }
 
-// Returns each of those cells once, a row at a time.
-pub fn cells(corners: [Vec2<F64>], ground: Terrain) -> List<Cell> {
+// Returns each of those cells once, a row at a time. The line stops at its last point.
+pub fn cells(line: [Point], ground: Terrain) -> List<Cell> {
   claim result.size > 0
 
   blur = ground.blur()
-  points = corners.map(corner => corner.map(place => snapped(place, blur)))
+  points = line.map(point => ground.in_cells(point).map(place => snapped(place + 0.5, blur)))
   var found = Set<Cell>()
-  for at, from in points {
-    to = points[(at + 1) % points.size]
+  for at in 1..points.size {
+    (from, to) = (points[at - 1], points[at])
     if from != to { found.extend(leg_cells(from, to, ground)) }
   }
 
-  // An outline that's too small for its coordinates to show has the cell that it's in.
+  // A line that's too short for its coordinates to show has the cell that it's in.
   if found.is_empty() { return [first_cell(points[0], points[0], ground)] }
   found.keys().sorted_by(cell => (cell.row, cell.column))
 }
@@ -37,7 +37,7 @@ fn first_cell(from: Vec2<F64>, to: Vec2<F64>, ground: Terrain) -> Cell {
 // A leg along a border has the cells to its east or north, unless that border is the grid's edge.
 fn first_index(from: F64, to: F64, count: Size) -> Int {
   index = if to < from { from.ceil() - 1.0 } else { from.floor() }
-  min(index.to_int(0, count) else panic("the outline is on the grid"), count - 1)
+  min(index.to_int(0, count) else panic("the line is on the grid"), count - 1)
 }
 
 // Walks from a leg's first cell to its last. The way out of each depends on which side the leg

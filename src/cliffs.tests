@@ -129,3 +129,17 @@ test "every place near a cliff gets exactly one warning, and no other place does
     expect expected.is_empty() or output.ends_with("\n\n{expected}")
   }
 }
+
+// Drawn heights seldom round the wrong way. These pass 2048 m, where their rounding changes.
+test "a step or a distance that ties is judged the same at any height" {
+  cell_width = each(CellWidth.all)
+  width = cell_width.millimeters
+  for halves in [4, 5, 10] {
+    tower = Block { column: 1, row: 1, halves, nudge: 0, is_pit: false, is_wide: false }
+    expected = Crags { base: 0, blocks: [tower, none] }.near_cells(width)
+    for base in 2_043_000..2_048_000 by 100 {
+      near = near_cells(Crags { base, blocks: [tower, none] }.terrain(width))
+      expect Set.of(all_cells().filter(cell => near.at(cell.column, cell.row))) == expected
+    }
+  }
+}

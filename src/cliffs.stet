@@ -30,9 +30,27 @@ fn reach_of(ground: Terrain, column: Int, row: Int) -> Int {
   (widths * widths).floor().to_int() else panic("heights and cell sizes have limits")
 }
 
+// What's left of the reach of the cell in column `from`, on getting to another in its row.
+spec fn left_of(reaches: Grid<Int>, from: Int, column: Int, row: Int) -> Int {
+  if not reaches.has(from, row) { return no_reach }
+  reaches.at(from, row) - (column - from) * (column - from)
+}
+
+spec fn is_most_left(most: Int, reaches: Grid<Int>, column: Int, row: Int) -> Bool {
+  most >= no_reach
+    and every from in 0..reaches.columns { left_of(reaches, from, column, row) <= most }
+    and (most == no_reach
+      or any from in 0..reaches.columns { left_of(reaches, from, column, row) == most })
+}
+
 // Returns the most reach that any cell of a row has left, on getting to this column. None reaches
 // more than `farthest` cells.
 fn left_at(reaches: Grid<Int>, column: Int, row: Int, farthest: Size) -> Int {
+  proved require reaches.has(column, row)
+  proved require every reach in reaches.cells { reach < (farthest + 1) * (farthest + 1) }
+
+  claim is_most_left(result, reaches, column, row)
+
   var most = no_reach
   for from in max(column - farthest, 0)..min(column + farthest + 1, reaches.columns) {
     most = max(most, reaches.at(from, row) - (column - from) * (column - from))
@@ -43,21 +61,64 @@ fn left_at(reaches: Grid<Int>, column: Int, row: Int, farthest: Size) -> Int {
 
 // Carries each reach along its row. The result has its rows and columns swapped.
 fn spread(reaches: Grid<Int>) -> Grid<Int> {
+  claim result.columns == reaches.rows and result.rows == reaches.columns
+  claim every row in 0..reaches.rows {
+    every column in 0..reaches.columns {
+      is_most_left(result.at(row, column), reaches, column, row)
+    }
+  }
+
   farthest = max(reaches.cells.max() else panic("a grid has a cell"), 0).isqrt()
   grid.filled_by(reaches.rows, reaches.columns, (row, column) => {
     left_at(reaches, column, row, farthest)
   })
 }
 
-// Returns whether each cell is in reach of a cliff. A squared distance is the sum of one along a
-// row and one along a column, so they're taken in turn, which is quick however many cliffs there
-// are.
-fn near_cells(ground: Terrain) -> Grid<Bool> {
-  reaches = grid.filled_by(ground.heights.columns, ground.heights.rows, (column, row) => {
-    reach_of(ground, column, row)
-  })
+// Some cell of the grid has enough reach to get to this one.
+spec fn is_in_reach(reaches: Grid<Int>, column: Int, row: Int) -> Bool {
+  any y in 0..reaches.rows {
+    any x in 0..reaches.columns {
+      (column - x) * (column - x) + (row - y) * (row - y) <= reaches.at(x, y)
+    }
+  }
+}
 
-  spread(spread(reaches)).map(left => left >= 0)
+// Returns whether each cell is in reach of any. A squared distance is the sum of one along a row
+// and one along a column, so those are taken in turn, which is quick however many cliffs there are.
+fn in_reach(reaches: Grid<Int>) -> Grid<Bool> {
+  claim result.columns == reaches.columns and result.rows == reaches.rows
+  claim every row in 0..result.rows {
+    every column in 0..result.columns {
+      result.at(column, row) == is_in_reach(reaches, column, row)
+    }
+  }
+
+  along_rows = spread(reaches)
+  left = spread(along_rows)
+  prove every row in 0..left.rows {
+    every column in 0..left.columns {
+      (left.at(column, row) >= 0) == is_in_reach(reaches, column, row)
+    }
+  } by {
+    adds_up(reaches, along_rows, left.at(column, row), column, row)
+  }
+
+  left.map(each => each >= 0)
+}
+
+proof fn adds_up(reaches: Grid<Int>, along_rows: Grid<Int>, most: Int, column: Int, row: Int) {
+  require reaches.has(column, row)
+  require along_rows.columns == reaches.rows and along_rows.rows == reaches.columns
+  require every y in 0..reaches.rows { is_most_left(along_rows.at(y, column), reaches, column, y) }
+  require is_most_left(most, along_rows, row, column)
+
+  claim (most >= 0) == is_in_reach(reaches, column, row)
+}
+
+fn near_cells(ground: Terrain) -> Grid<Bool> {
+  in_reach(grid.filled_by(ground.heights.columns, ground.heights.rows, (column, row) => {
+    reach_of(ground, column, row)
+  }))
 }
 
 fn slope_cells(slope: Place, ground: Terrain) -> List<Cell> {

@@ -1051,3 +1051,17 @@ test "a step of exactly 5 m isn't a cliff, though rounding makes it a little mor
     }
   })
 }
+
+test "two places on one line are refused, and so is a remark with points" with scenarios {
+  line = each(
+    "slope East side: 180,10 330,10 330,50 180,50slope West side: 60,10 180,10 180,50 60,50",
+    "lift A: 190,20 150,45 # was: 100,10 200,20",
+  )
+  with_tool(() => {
+    places = "lift Crest tow: 150,5 165,55\n{line}\n"
+    expect run_places(ridge_row.repeat(2), 30, places, "--speed 10 --from 270") == failed(
+      1,
+      "places: line 2: a line can have only one place, but this has a point before its last colon",
+    )
+  })
+}

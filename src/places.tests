@@ -127,3 +127,59 @@ test "a point on any edge of any grid is on it, and one that's a millimeter furt
     expect parse("slope All: {outline} {x}e-3,{y}e-3", site) fails PlaceError { .. }
   }
 }
+
+table Name | text: Str {
+  plain    | "Bowl"
+  numbered | "Run 2: upper"
+  timed    | "Closed at 10:30"
+  listing  | "Gates 1,2: east, west"
+  counted  | "Gates: 1, 2 and 3"
+  bare     | "Top:"
+}
+
+table Gap | text: Str {
+  tight   | ""
+  space   | " "
+  wide    | " \t "
+}
+
+table Spelling | text: Str {
+  whole        | "10,20"
+  negative     | "-10,-.5"
+  signed       | "+1.5,+2."
+  scientific   | "1e1,2E-1"
+}
+
+// The gap goes after the colon.
+data Entry { is_lift: Bool, name: Name, gap: Gap, first: Spelling }
+
+fn Entry.line(self, number: Int) -> Text {
+  "{if @is_lift { "lift" } else { "slope" }} {number} {@name.text}:{@gap.text}{@first.text} 0,0 5,{number}"
+}
+
+// What follows a place: the end of its line, or else some text and no line end.
+table Joint | text: Str {
+  line_end  | "\n"
+  nothing   | ""
+  space     | " "
+  remark    | " # was "
+  colon     | ": "
+}
+
+test "every place in a file is read with its own name and points, or else its line is refused" (
+  entries: [(Entry, Joint); 3],
+) {
+  var file = "", alone = Places {}
+  for at, (entry, joint) in entries {
+    file += entry.line(at) + if at < 2 { joint.text } else { "" }
+    one = parse(entry.line(at), ground())
+    expect (one.slopes + one.lifts).map(place => place.name) == ["{at} {entry.name.text}"]
+    alone = Places { slopes: alone.slopes + one.slopes, lifts: alone.lifts + one.lifts }
+  }
+
+  if entries[..2].find_where(((_, joint)) => joint != :line_end) is some(at) {
+    expect refusal(file).starts_with("line {at + 1}: ")
+  } else {
+    expect parse(file, ground()) == alone
+  }
+}

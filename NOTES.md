@@ -63,6 +63,8 @@
   through. A lift's is halfway along it. If another key is there, it moves to the nearest of those cells
   that has room, and smaller places choose first. If none has, it's named below the map.
 - A point outside the grid is refused, but one that's on its edge to those 15 digits isn't.
+- A point in a name is refused whether or not there are spaces between it and the colon, and whatever runs
+  on from it, as in `Drop: 1,200m`. A point has no space inside it, so `Gates: 1, 2 and 3` is a name.
 - Two slopes, or two lifts, whose names match are refused, whatever their case.
 - A character on a map shows the mean of its cells, so a table can show a peak that the map doesn't.
 - A limit is written with digits and at most one decimal, so `15.50`, `+15` and `1e1` are refused. A limit

@@ -30,7 +30,8 @@ The report ends like this:
 - **The places,** if you want the tables. Each line is `slope NAME: X,Y X,Y X,Y …` for an outline, or
   `lift NAME: X,Y X,Y …` for a line, in the grid's coordinates. A line that begins with `#` is ignored.
   `limit NAME: 15`, before or after its lift, is the crosswind at which that lift must stop. It's from
-  0.1 to 200 m/s, with one decimal at most.
+  0.1 to 200 m/s, with one decimal at most. A name may have colons, but a line is refused if any colon but
+  its last is followed by an X,Y point, as it is when two lines are joined.
 - **`--speed`** in m/s, at 10 m above open ground, and **`--from`** in degrees clockwise from north.
 - **`--storm FILE`** takes the place of those two, as shown below.
 - **`--slab CM`**, with `--storm`, is the depth of slab that you count as deep, from 0.5 to 1000 cm.

@@ -75,7 +75,21 @@ fn split_line(line: Str) -> (Kind, Str, Str) {
     fail Mistake { problem: "the name has a control character" }
   }
 
+  // Otherwise the first of two places would become part of a name, with the second's points.
+  if name.split(':').list()[1..].any(after => starts_with_point(unicode.trim(after))) {
+    fail Mistake {
+      problem: "a line can have only one place, but this has a point before its last colon",
+    }
+  }
+
   (kind, name, rest)
+}
+
+// Other text may run on from the point, so only the start of its Y is read: at most a sign, a
+// decimal point and a digit.
+fn starts_with_point(text: Str) -> Bool {
+  (x, some(rest)) = text.cut(',') else return false
+  [1, 2, 3].any(size => read_point("{x},{rest.first_bytes(size)}") is not none)
 }
 
 fn parse_place(kind: Kind, name: Str, words: Str, min_points: Int, ground: Terrain) -> Place {

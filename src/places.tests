@@ -183,3 +183,16 @@ test "every place in a file is read with its own name and points, or else its li
     expect parse(file, ground()) == alone
   }
 }
+
+test "a point after an earlier colon is refused on any kind of line, but not in a comment" {
+  for line in [
+    "lift A: 0,0 1,1limit A: 15",
+    "limit A: 1,5: 15",
+    "lift A: 0,0lift B: 0,0 1,1",
+    "lift A: top:900,900: 0,0 1,1",
+  ] {
+    expect refusal(line)
+      == "line 1: a line can have only one place, but this has a point before its last colon"
+    expect refusal("# {line}") == "accepted"
+  }
+}

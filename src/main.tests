@@ -1065,3 +1065,13 @@ test "two places on one line are refused, and so is a remark with points" with s
     )
   })
 }
+
+test "a grid whose ncols and nrows are swapped is refused" with scenarios {
+  with_tool(() => {
+    write_file("hill.asc", hill_grid.replace("ncols 12\nnrows 8", "ncols 8\nnrows 12"))
+    expect run_command("hill.asc --speed 10 --from 270 --no-maps") == failed(
+      1,
+      "hill.asc: ncols and nrows seem to be swapped: expected 12 rows of 8 heights, but found 8 of 12",
+    )
+  })
+}

@@ -175,3 +175,27 @@ test "points are placed on the grid" {
     expect terrain.on_grid(Point { x, y }) is none
   }
 }
+
+// Each line has `per_line` heights, but the last may have fewer.
+fn wrapped(columns: Int, rows: Int, per_line: Int, line_end: Str) -> Text {
+  lines = List.filled_by(columns * rows, at => "{at}").chunks(per_line).map(line => line.join(" "))
+  "ncols {columns}\nnrows {rows}\nxllcorner 0\nyllcorner 0\ncellsize 10\n{lines.join(line_end)}\n"
+}
+
+test "however a small grid is wrapped, it's read as it is, or refused if its lines mislead" {
+  line_end = each("\n", "\r", " \r\n\r\n")
+  for columns in 1..=6 {
+    for rows in 1..=6 {
+      for per_line in 1..=columns * rows {
+        file = wrapped(columns, rows, per_line, line_end)
+        if per_line == rows and rows != columns {
+          expect refusal(file).contains("swapped")
+        } else if per_line != columns and (columns * rows).ceil_div(per_line) == rows {
+          expect parse(file) fails :uneven_row(_, _, _)
+        } else {
+          expect parse(file) == parse(wrapped(columns, rows, columns, "\n"))
+        }
+      }
+    }
+  }
+}

@@ -49,7 +49,8 @@
   step in the file, and quotes its heights as they're written. The limit allows 1e-11 m for rounding.
 - A cliff's least step and its reach each allow 1e-10 m for rounding.
 - A line of any file may end with LF, CR LF or a bare CR.
-- A grid's rows may wrap over lines. But if it has as many lines as rows, each must have `ncols` heights.
+- If a grid has as many lines as rows, each must have `ncols` heights. That and swapped sizes are reported
+  before a missing height.
 - Cells are from 0.1 m to 100 km wide, which refuses a grid in degrees. Speeds are from 0 to 200 m/s.
 - Ground that's too jagged to solve, such as 500 m spikes on 10 cm cells in very stable air, is
   refused. So is any for which the solved wind doesn't conserve air, with a message that says so.

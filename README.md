@@ -44,6 +44,10 @@ counts as missing if two cells that share a side differ by more than 500 m, and 
 widths. That means that **a true cliff of that size is refused, and an undeclared gap with a smaller step
 goes unnoticed.** Sea at 0 m is ground.
 
+A grid's rows may wrap over lines. But if `ncols` and `nrows` differ, and there are `ncols` lines with
+`nrows` heights each, the two seem to be swapped, and the grid is refused. **A file that wraps to just that
+shape is refused too,** so give each of its rows a line.
+
 It exits with 1 if a file is refused, 2 for a wrong option or a file that can't be read, and 3 if the
 report couldn't be written. On four cores, 200 by 200 heights take under a second, and a million take
 about 10 seconds and 1.1 GB. A high cliff on fine cells can make that two minutes.
@@ -176,7 +180,7 @@ Nothing else in the report changes.
   has the number from its own place in the file. Each is from -500 to 9000, and none is the header's
   `NODATA_value`. No report is written for a grid with a step over the limit above, give or take 1e-11 m
   for rounding, and that check refuses no other grid. Reading the corner and the cell size,
-  refusing uneven rows, and accepting a good file are only tested.
+  refusing uneven rows or swapped sizes, and accepting a good file are only tested.
 - **Labels.** Each slope gets exactly one label, by the table above, from the wind and snow in its own
   cells. It has at least one cell. The allowance for rounded coordinates never lets less than 79.99% pass
   for four fifths. In a storm, the table is applied to the totals, unless a deep slab decides the label.

@@ -105,7 +105,7 @@ test "a point on any edge of any grid is on it, and one that's a millimeter furt
   site = terrain.parse("""
     ncols {columns} nrows {rows} cellsize {2 * half_cell}e-3
     xll{key} {west + shift}e-3 yll{key} {south + shift}e-3
-    {"5 ".repeat(columns * rows)}
+    {"{"5 ".repeat(columns)}\n".repeat(rows)}
     """)
 
   (east, north) = (west + 2 * half_cell * columns, south + 2 * half_cell * rows)

@@ -29,6 +29,7 @@ pub type GridError =
   | bad_header(Text)
   | missing_height(row: Int, column: Int, word: Text)
   | sheer_step(Entry, Entry)
+  | swapped(columns: Int, rows: Int)
   | uneven_row(row: Int, columns: Int, found: Int)
   | wrong_count(columns: Int, rows: Int, found: Int)
 
@@ -39,6 +40,7 @@ pub GridError is Shown {
       :missing_height(row, column, word) =>
         "the height in row {row}, column {column} is missing: found {word}"
       :sheer_step(first, second) => "a height seems to be missing: {first}, but {second}"
+      :swapped(columns, rows) => "ncols and nrows seem to be swapped: expected {rows.with_noun("row", "rows")} of {columns.with_noun("height", "heights")}, but found {columns} of {rows}"
       :uneven_row(row, columns, found) =>
         "row {row} has {found.with_noun("height", "heights")}, but ncols is {columns}"
       :wrong_count(columns, rows, found) => "expected {rows.with_noun("row", "rows")} of {columns.with_noun("height", "heights")}, but found {found} in all"
@@ -160,10 +162,15 @@ fn read_heights(words: [Str], columns: Size, rows: Size, gap_marker: F64?) -> Li
 }
 
 // The format lets a row run over several lines. But if each row has one line, a short one has lost
-// a height, even when a long one makes up the total.
+// a height, even when a long one makes up the total. And if the lines would be the rows with ncols
+// and nrows swapped, reading them as wrapped would scramble the ground.
 fn check_rows(text: Str, columns: Size, rows: Size) {
   lines = line_ends.split(text)
     .filter(line => line.words().first() is some(word) and not header_keys.has(word.lower_ascii()))
+  if columns != rows and lines.size == columns and lines.all(line => line.words().count() == rows) {
+    fail GridError.swapped(columns, rows)
+  }
+
   if lines.size != rows { return }
   for at, line in lines {
     found = line.words().count()

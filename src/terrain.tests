@@ -111,7 +111,8 @@ test "a grid is refused just if it has too great a step, and the message names o
   }
 
   size = "ncols {columns} nrows {rows} cellsize {cell_size}e-3"
-  outcome = refusal("{size} xllcorner 0 yllcorner 0\n{words.join(" ")}")
+  lines = words.chunks(columns).map(row => row.join(" "))
+  outcome = refusal("{size} xllcorner 0 yllcorner 0\n{lines.join("\n")}")
   if messages.is_empty() { expect outcome == "accepted" } else { expect messages.has(outcome) }
 }
 
@@ -143,12 +144,13 @@ test "too few or too many heights are refused" {
 
 test "how the lines end changes neither the heights nor a refusal" {
   end = each("\r\n", "\r")
-  for rows in ["1 2 3\n4 5 6\n", "1 2\n3 4\n5 6\n"] {
+  for rows in ["1 2 3\n4 5 6\n", "1 2\n3\n4 5 6\n"] {
     expect parse("{header}{rows}".replace("\n", end)) == parse("{header}{rows}")
   }
 
   expect refusal("{header}1 2\n3 4 5 6\n".replace("\n", end))
     == "row 1 has 2 heights, but ncols is 3"
+  expect parse("{header}1 2\n3 4\n5 6\n".replace("\n", end)) fails :swapped(3, 2)
 }
 
 test "a bad header is refused" {

@@ -1075,3 +1075,45 @@ test "a grid whose ncols and nrows are swapped is refused" with scenarios {
     )
   })
 }
+
+test "an outline that's pasted twice is that outline once" with scenarios {
+  places = """
+    slope Run 2: once: 270,50 500,50 500,350 270,350
+    slope Run 2: twice: 270,50 500,50 500,350 270,350 270,50 500,50 500,350 270,350
+    slope Closed at 10:30: 270,50 500,50 500,350 270,350 270,50 270,50 500,50 500,350 270,350 270,50
+    """
+
+  // Each of the hill's rows is wrapped after 8 heights, which is nrows, but that isn't a swap.
+  rows = hill_grid.lines()[5..].map(row => "{row[..39]}\n{row[40..]}\n")
+  with_tool(() => {
+    write_file("hill.asc", "{hill_grid.lines()[..5].join("\n")}\n{rows.join("")}")
+    write_file("places", places)
+    expect run_command("hill.asc places --speed 9 --from 270 --no-maps") == CommandResult {
+      stdout: """
+        Forecast  9 m/s from 270°, in neutral air
+        Ground    12 by 8 cells of 50 m, from 2000 to 2107 m high
+        Wind      7.1 to 12.4 m/s, at 10 m above the ground
+        Drifting  on 100% of the ground, where the wind reaches 5 m/s
+
+        Slope               Label  Top wind  Losing  Gaining  Deepest gain
+        S1 Run 2: once      mixed  12.4 m/s     35%      65%   10.0 cm/day
+        S2 Run 2: twice     mixed  12.4 m/s     35%      65%   10.0 cm/day
+        S3 Closed at 10:30  mixed  12.4 m/s     35%      65%   10.0 cm/day
+
+        """,
+    }
+  })
+}
+
+test "an outline that's pasted twice is still loading, and keeps its place on the maps"
+    with scenarios {
+  outline = "1400,500 1800,500 1800,1100 1400,1100"
+  with_tool(() => {
+    write_file("mountain.asc", example_mountain)
+    write_file("once", "slope Bowl: {outline}")
+    write_file("twice", "slope Bowl: {outline} {outline}")
+    output = run_command("mountain.asc twice --speed 9 --from 270").stdout
+    expect output.contains("S1 Bowl  loading")
+    expect output == run_command("mountain.asc once --speed 9 --from 270").stdout
+  })
+}

@@ -196,3 +196,44 @@ test "a point after an earlier colon is refused on any kind of line, but not in 
     expect refusal("# {line}") == "accepted"
   }
 }
+
+// Returns each list of 3 to 8 of a square's corners that has none twice in a row.
+fn square_outlines() -> List<List<Point>> {
+  corners: List<Point> =
+    [(0.0, 0.0), (20.0, 0.0), (20.0, 20.0), (0.0, 20.0)].map(((x, y)) => Point { x, y })
+  var found = List<List<Point>>(), lists: List<List<Point>> = [[corners[0]]]
+  for size in 2..=8 {
+    lists = lists.flat_map(list => {
+      corners.filter(corner => corner != list.last()).map(corner => list + [corner])
+    })
+
+    if size >= 3 { found.extend(lists) }
+  }
+
+  found
+}
+
+fn written(points: [Point]) -> Text { points.map(point => "{point.x},{point.y}").join(" ") }
+
+test "an outline that isn't one list over again keeps its own inside, and a lift all its points" {
+  outlines = square_outlines()
+  var repeats = Set<Text>()
+  for list in outlines + outlines.map(outline => copy outline[..2]) {
+    for times in 2..=4 {
+      copies = List.filled(times, written(list)).join(" ")
+      repeats.extend([copies, "{copies} {written(list[..1])}"])
+    }
+  }
+
+  for points in outlines {
+    read = parse("slope A: {written(points)}\nlift A: {written(points)}", ground())
+    as_given = Place { name: "A", points }
+    expect read.lifts == [as_given]
+
+    // A line between two points has the same cells, however often it's given.
+    if not repeats.has(written(points)) or Set.of(points.map(point => written([point]))).size == 2 {
+      expect footprint.of(read.slopes[0], ground()).map(part => (part.cell, part.area.size))
+        == footprint.of(as_given, ground()).map(part => (part.cell, part.area.size))
+    }
+  }
+}

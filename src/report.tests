@@ -293,3 +293,38 @@ test "a lift's row has its side and place, unless its crosswind rounds to nothin
 
     """
 }
+
+fn listed(corners: [Corner], is_closed: Bool) -> Text {
+  points = if is_closed { corners + corners[..1] } else { copy corners }
+  points.map(((x, y)) => "{10 * x},{10 * y}").join(" ")
+}
+
+// Each Bool is one copy of the outline, and says whether it ends with its first point.
+test "giving a whole outline twice or more changes nothing in the report" (
+  first: [Corner; 3],
+  more: [Corner?; 3],
+  copies: ([Bool; 2], [Bool?; 2]),
+  is_closed: Bool,
+) {
+  ground = terrain.parse("""
+    ncols 4 nrows 4 xllcorner 0 yllcorner 0 cellsize 30
+    0 30 35 0
+    0 30 35 0
+    0 25 30 5
+    0 20 25 0
+    """)
+
+  corners = first[..] + more.filter_map(corner => corner)
+  var distinct = copy corners
+  distinct.dedup()
+  if distinct.size < 3 { return }  // The places file refuses it.
+  once = places.parse("slope Bowl: {listed(corners, is_closed)}", ground)
+  lists = (copies.0[..] + copies.1.filter_map(each => each)).map(ends => listed(corners, ends))
+  pasted = places.parse("slope Bowl: {lists.join(" ")}", ground)
+
+  regional = Forecast { speed: 12.0, from: 250.0, stability: :neutral }
+  expect write(ground, pasted, regional, 5.0, 24) == write(ground, once, regional, 5.0, 24)
+  winds = storm.parse("2027-01-09 06:00 12 250\n2027-01-10 06:00 end", :neutral)
+  expect write_storm(ground, pasted, winds, 5.0, 24, 2.0)
+    == write_storm(ground, once, winds, 5.0, 24, 2.0)
+}

@@ -30,6 +30,7 @@
 13. Giving `--slab` changes no number that the report has without it.
 14. If a slope is loading with one `--slab`, it's loading with any smaller one.
 15. Every place near a cliff gets exactly one warning that says so, and no other place does.
+16. Giving a whole outline twice changes nothing in the report.
 
 ## Other rules
 - Before it's changed, the forecast wind is the same at every height. Level ground leaves it as it is.
@@ -60,6 +61,8 @@
 - A line that's that near to a corner or a border is on it. An outline that's smaller than that all over
   has the one cell that it's in.
 - Slopes may overlap.
+- A slope that runs back and forth between two points is a line, though those two alone are too few. A lift
+  whose points are given twice keeps them all, and so has a span from its end back to its start.
 - On a map, a slope's key is amid the cells whose centers it holds, or else those that its outline runs
   through. A lift's is halfway along it. If another key is there, it moves to the nearest of those cells
   that has room, and smaller places choose first. If none has, it's named below the map.

@@ -54,7 +54,9 @@ about 10 seconds and 1.1 GB. A high cliff on fine cells can make that two minute
 
 ## Reading the report
 A slope has every cell of which its outline encloses some area, but not one that it only touches. The
-outline may run either way round. If it crosses itself, ground that it goes around twice is outside.
+outline may run either way round. If it crosses itself, ground that it goes around twice is outside. But
+an outline that's one list of points, given two or more times over, is that list once, on the maps too.
+Any copy may end with its first point.
 
 An outline that encloses no area, such as a line, has every cell in which it runs for some length,
 however short, but not one that it only touches at a point. Each counts once, and all count the same.
@@ -227,6 +229,7 @@ These proofs cover the judging, but not what goes in or comes out. All of this i
   than 5% of the forecast speed, on smooth mountainsides. On a tiny, rough grid it can be more.
 - A slope's row in the table, and its share of deep slab, against a separate model of the ground inside
   its outline.
+- That an outline gives the same report however often it's given.
 - A line's cells, against an exact model, whichever points it's drawn with, and in large coordinates.
 - That level ground drifts just if the forecast reaches the threshold, on speeds of up to 12 decimals.
 - That drifting only moves snow, and never takes it from a calm cell.

@@ -100,7 +100,20 @@ fn parse_place(kind: Kind, name: Str, words: Str, min_points: Int, ground: Terra
     fail Mistake { problem: "a {kind.name} needs at least {min_points} different points" }
   }
 
-  Place { name, points }
+  Place { name, points: if kind == :slope { once_around(points) } else { points } }
+}
+
+// An outline that's one list of points over and over is that list once. Any copy may end with its
+// first point. But `points` has none twice in a row, so that only shows at the very end.
+fn once_around(points: [Point]) -> List<Point> {
+  ring = if points[0] == points[points.size - 1] { points[..points.size - 1] } else { points }
+  for size in 2..=ring.size / 2 {
+    if ring.size % size == 0 and ring[size..] == ring[..ring.size - size] {
+      return copy ring[..size]
+    }
+  }
+
+  copy ring
 }
 
 fn parse_point(word: Str, ground: Terrain) -> Point {

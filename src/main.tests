@@ -1117,3 +1117,48 @@ test "an outline that's pasted twice is still loading, and keeps its place on th
     expect output == run_command("mountain.asc once --speed 9 --from 270").stdout
   })
 }
+
+test "a storm that comes back to a wind has that wind again, at its own speed and stability"
+    with scenarios {
+  places = """
+    slope West Face: 110,120 260,120 260,310 110,310
+    slope East Bowl: 320,130 470,160 440,320 320,300
+    lift Summit Chair: 330,20 280,230
+    limit Summit Chair: 14
+    """
+  winds = """
+    2027-01-09 00:00 0 270
+    2027-01-09 03:00 9 270
+    2027-01-09 06:00 12 270
+    2027-01-09 09:00 9 270 very-stable
+    2027-01-09 12:00 9 270
+    2027-01-09 15:00 9 90
+    2027-01-09 18:00 11 270
+    2027-01-09 21:00 end
+    """
+  with_tool(() => {
+    write_file("hill.asc", hill_grid)
+    write_file("places", places)
+    write_file("storm", winds)
+    expect run_command("hill.asc places --storm storm --no-maps") == CommandResult {
+      stdout: """
+        Storm     2027-01-09 00:00 to 2027-01-09 21:00
+        Ground    12 by 8 cells of 50 m, from 2000 to 2107 m high
+        Wind      0.0 to 16.5 m/s, at 10 m above the ground
+        Drifting  on 100% of the ground, where the wind reaches 5 m/s
+
+        Slope         Label    Top wind  Losing  Gaining  Deepest gain  Mean change  Fresh slab
+        S1 West Face  scoured  16.5 m/s     75%      14%        0.7 cm      -4.0 cm      1.0 cm
+        S2 East Bowl  mixed    15.8 m/s     22%      78%       10.3 cm      +5.6 cm     10.3 cm
+
+        Lift             Strongest crosswind  From      Where           When
+        L1 Summit Chair             15.9 m/s  the left  216 m of 216 m  2027-01-09 06:00
+
+        Lift                Limit  On hold
+        L1 Summit Chair  14.0 m/s  2027-01-09 06:00 to 2027-01-09 12:00
+        L1 Summit Chair  14.0 m/s  2027-01-09 18:00 to 2027-01-09 21:00
+
+        """,
+    }
+  })
+}

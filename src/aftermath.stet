@@ -9,6 +9,7 @@ import ./holds { LiftInStorm }
 import ./lifts { LiftOutlook }
 import ./places { Places }
 import ./slopes { SlopeOutlook }
+import ./solver
 import ./storm { Period, Storm }
 import ./terrain { Terrain }
 import ./totals { Total }
@@ -49,6 +50,17 @@ spec fn is_true_to(
 
   is_gaining = any patch in outlook.patches { patch.drift.change >= 0.5 }
   if outlook.label == :unchanged { not (is_windy and is_gaining) } else { is_windy }
+}
+
+// All of the storm's winds come from one direction. Its calms have one too, which may be another.
+spec fn is_steady(storm: Storm) -> Bool {
+  every a in storm.periods {
+    every b in storm.periods {
+      if (a.forecast.speed == 0.0) == (b.forecast.speed == 0.0) {
+        identical(a.forecast.from, b.forecast.from)
+      }
+    }
+  }
 }
 
 pub fn of(
@@ -99,6 +111,10 @@ pub fn of(
       }
     }
   }
+
+  // Solving is what takes the time. However long a steady storm is, each of the four stabilities is
+  // solved at most once for its winds, and once for its calms.
+  claim if is_steady(storm) { solver.solve.calls.size <= 8 }
 
   // A period's grids are dropped once they're added, so a longer storm needs no more of them.
   var sums = ground.heights.map(_ => totals.before_storm)

@@ -31,6 +31,8 @@
 14. If a slope is loading with one `--slab`, it's loading with any smaller one.
 15. Every place near a cliff gets exactly one warning that says so, and no other place does.
 16. Giving a whole outline twice changes nothing in the report.
+17. Each period of a storm has the wind that its forecast gives alone.
+18. A storm keeps no more than a fixed number of grids in memory, however long it is.
 
 ## Other rules
 - Before it's changed, the forecast wind is the same at every height. Level ground leaves it as it is.

@@ -151,6 +151,10 @@ The report ends like this:
 On four cores, 72 different hourly winds on 200 by 200 heights take about 11 seconds and 80 MB. A longer
 storm takes more time, but keeps no more grids: 200 winds took 29 seconds and about the same memory.
 
+A change of speed needs no new solving, so a storm from one direction is much quicker: 72 hourly westerlies
+on a million heights take about 20 seconds and 1.1 GB. Each other stability in it adds the time of one wind,
+and so does each change of direction.
+
 ### Deep slabs
 Fresh slab may be just one cell. To see how much of each slope is left with a deep slab, say what's deep:
 
@@ -198,9 +202,13 @@ Nothing else in the report changes.
 - **Crosswinds.** Some point of a lift has the crosswind that's found, and none has more than 0.01 m/s
   above it. The table then rounds it to a tenth, so it may print up to 0.06 m/s too low. This holds for
   each period of a storm too, on grids of up to 100,000 cells a side and in winds of up to 1000 m/s.
+- **Cliffs.** Given how far each cell's cliffs reach, the cells that count as near are just those in reach of
+  one. Finding the cliffs and their reach, and which places have those cells, is only tested.
 - **A storm's holds** cover exactly the periods whose wind, run alone, puts the lift on hold. They're in
   time order, within the storm, and have a break between them. No period has a stronger crosswind, as
   printed, than the lift's row. The `yes` or `no` for a single forecast is only tested.
+- **Each period of a storm** has the very wind that its forecast gives alone. At most eight solved winds are
+  kept for reuse. If a storm's winds have one direction, and its calms have one, at most eight are solved.
 - **Splitting a period** in two, with the same wind, gives the very same storm, and so the same report.
 
 These proofs cover the judging, but not what goes in or comes out. All of this is only tested:

@@ -3,10 +3,11 @@ part proofs/aftermath
 
 import ./drift { DeepSlab, Drift }
 import ./footprint { Part }
-import ./forecast { Speed }
+import ./forecast { Forecast, Speed }
 import ./grid { Grid }
 import ./holds { LiftInStorm }
 import ./lifts { LiftOutlook }
+import ./patterns { Patterns }
 import ./places { Places }
 import ./slopes { SlopeOutlook }
 import ./solver
@@ -27,8 +28,9 @@ pub data Aftermath {
 spec fn reaches(period: Period, ground: Terrain, threshold: Speed, column: Int, row: Int) -> Bool {
   opaque
 
-  wind.near_ground(ground, period.forecast) returns winds
-    and drift.speed_at(winds, period.forecast.speed, column, row) >= threshold
+  Forecast { speed, from, stability } = period.forecast
+  wind.pattern(ground, from, stability) returns unit
+    and drift.speed_at(wind.at_speed(unit, speed), speed, column, row) >= threshold
 }
 
 // A slope with these parts is unchanged when the wind nowhere on it reaches the threshold, in any
@@ -91,7 +93,9 @@ pub fn of(
   claim if succeeds {
     every at, lift in places.lifts {
       holds.are_apart(result.lifts[at].holds, storm) and every period in storm.periods {
-        alone = lifts.assess(lift, ground, wind.near_ground(ground, period.forecast))
+        Forecast { speed, from, stability } = period.forecast
+        unit = wind.pattern(ground, from, stability)
+        alone = lifts.assess(lift, ground, wind.at_speed(unit, speed))
         every moment: Moment {
           if period.covers(moment) {
             holds.is_held_at(result.lifts[at].holds, moment)
@@ -106,7 +110,9 @@ pub fn of(
   claim if succeeds {
     every at, lift in places.lifts {
       every period in storm.periods {
-        alone = lifts.assess(lift, ground, wind.near_ground(ground, period.forecast))
+        Forecast { speed, from, stability } = period.forecast
+        unit = wind.pattern(ground, from, stability)
+        alone = lifts.assess(lift, ground, wind.at_speed(unit, speed))
         alone.strongest.as_printed() <= result.lifts[at].worst.strongest.as_printed()
       }
     }
@@ -120,25 +126,39 @@ pub fn of(
   var sums = ground.heights.map(_ => totals.before_storm)
   var crosswinds = List<List<LiftOutlook>>()  // by period, and then by lift
   var peak_winds: Winds? = none
+  var solved = Patterns()
   peak = storm.peak()
   for now, period in storm.periods {
     invariant sums.columns == ground.heights.columns and sums.rows == ground.heights.rows
     invariant crosswinds.size == now
+    invariant solved.are_over(ground)
+    invariant if is_steady(storm) {
+      solver.solve.calls.size == solved.kept.size and every slot, pattern in solved.kept {
+        every each in storm.periods {
+          if (each.forecast.speed == 0.0) == slot.is_calm {
+            identical(each.forecast.from, pattern.from)
+          }
+        }
+      }
+    }
+
     invariant every done, outlooks in crosswinds {
-      wind.near_ground(ground, storm.periods[done].forecast) returns alone
+      forecast = storm.periods[done].forecast
+      wind.pattern(ground, forecast.from, forecast.stability) returns unit
         and outlooks.size == places.lifts.size
         and every at, lift in places.lifts {
-          identical(outlooks[at], lifts.assess(lift, ground, alone))
+          identical(outlooks[at], lifts.assess(lift, ground, wind.at_speed(unit, forecast.speed)))
         }
     }
 
     invariant has_top_winds(sums, storm, now, ground, threshold)
 
-    winds = wind.near_ground(ground, period.forecast)
+    proof patterns.are_few(solved)
+    winds = solved.near_ground(ground, period.forecast)
     daily = drift.over(winds, period.forecast.speed, ground.cell_size, threshold)
     spec before = sums
     sums = totals.after(sums, daily, period.days())
-    proof keeps_top_winds(before, daily, sums, storm, now, ground, threshold)
+    proof keeps_top_winds(before, winds, daily, sums, storm, now, ground, threshold)
     crosswinds.push(places.lifts.map(lift => lifts.assess(lift, ground, winds)))
     if period.start == peak.start { peak_winds = winds }
   }

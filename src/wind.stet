@@ -1,7 +1,7 @@
 // The wind near the ground, which is what moves snow and swings chairs.
 import vectors { Vec2, Vec3, vec2 }
 import ./equations
-import ./forecast { Forecast }
+import ./forecast { Bearing, Forecast, Speed, Stability }
 import ./grid { Grid }
 import ./mesh { Mesh }
 import ./solver { Solution }
@@ -14,16 +14,31 @@ pub const reading_height = 10.0
 // sky.
 pub type Winds = Grid<Vec3<F64>>
 
-pub fn near_ground(terrain: Terrain, forecast: Forecast) -> Winds {
-  solved = solver.solve(Mesh(terrain, forecast.stability), forecast.heading())
-  margin = mesh.apron(terrain, forecast.stability)
-  height = reading_height / terrain.cell_size
+// These are the winds that a forecast gives alone: its pattern, at its speed.
+pub spec fn are_from(winds: Winds, terrain: Terrain, forecast: Forecast) -> Bool {
+  pattern(terrain, forecast.from, forecast.stability) returns unit
+    and identical(winds, at_speed(unit, forecast.speed))
+}
 
-  // The equations are linear, so the flow for a speed of 1 only has to be scaled.
+pub fn near_ground(terrain: Terrain, forecast: Forecast) -> Winds {
+  claim if succeeds { are_from(result, terrain, forecast) }
+
+  at_speed(pattern(terrain, forecast.from, forecast.stability), forecast.speed)
+}
+
+// Returns the wind in a forecast of speed 1.
+pub fn pattern(terrain: Terrain, from: Bearing, stability: Stability) -> Winds {
+  heading = Forecast { speed: 1.0, from, stability }.heading()
+  solved = solver.solve(Mesh(terrain, stability), heading)
+  margin = mesh.apron(terrain, stability)
+  height = reading_height / terrain.cell_size
   grid.filled_by(terrain.heights.columns, terrain.heights.rows, (column, row) => {
-    at_height(solved, column + margin, row + margin, height).scale(forecast.speed)
+    at_height(solved, column + margin, row + margin, height)
   })
 }
+
+// The equations are linear, so a pattern only has to be scaled.
+pub fn at_speed(unit: Winds, speed: Speed) -> Winds { unit.map(each => each.scale(speed)) }
 
 // Blends the horizontal winds of the four cells around a place, which is given in cells. The outer
 // half of a cell on the edge has that cell's wind.

@@ -1,7 +1,6 @@
 import math { pi }
 import vectors { vec3 }
 import ./exact { Hill }
-import ./forecast { Stability }
 import ./samples { Crags }
 
 fn westerly(stability: Stability) -> Forecast { Forecast { speed: 10.0, from: 270.0, stability } }

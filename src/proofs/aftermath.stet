@@ -53,6 +53,7 @@ proof fn reaches_now_or_before(
 
 proof fn keeps_top_winds(
   before: Grid<Total>,
+  winds: Winds,
   daily: Grid<Drift>,
   sums: Grid<Total>,
   storm: Storm,
@@ -62,8 +63,8 @@ proof fn keeps_top_winds(
 ) {
   require now < storm.periods.size and has_top_winds(before, storm, now, ground, threshold)
   require totals.has_top_winds_of(sums, before, daily)
-  require wind.near_ground(ground, storm.periods[now].forecast) returns winds
-    and drift.has_speeds_of(daily, winds, storm.periods[now].forecast.speed)
+  require wind.are_from(winds, ground, storm.periods[now].forecast)
+  require drift.has_speeds_of(daily, winds, storm.periods[now].forecast.speed)
 
   claim has_top_winds(sums, storm, now + 1, ground, threshold)
 

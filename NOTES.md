@@ -1,11 +1,7 @@
 # Notes
 
 ## Open questions
-- **Should a calm slope with a deep slab be loading?** Snow can blow onto a slope whose own wind never
-  reaches the threshold. The ticket for `--slab` makes any slope with a deep slab on a quarter of its area
-  loading, but SPEC.md and rule 5 make a calm one unchanged, and the ticket doesn't name that rule. So it
-  stays unchanged, with its Deep slab share and the warning below the table. A forecaster who scans only
-  the labels would pass over it. To call it loading, SPEC.md has to change.
+None.
 
 ## Rules that must always hold
 1. Air never passes through a face marked as ground.

@@ -899,6 +899,12 @@ test "a calm slope with a deep slab is still unchanged, and keeps its warning" w
   places = "slope Lee apron: 270,10 330,10 330,50 270,50\n"
   winds = "2027-01-09 00:00 5 270\n2027-01-10 10:00 end\n"
   with_tool(() => {
+    two_days = "2027-01-09 00:00 5 270\n2027-01-11 00:00 end\n"
+    expect run_storm(places, two_days, "--slab 1 --no-maps").stdout.ends_with("""
+      S1 Lee apron  unchanged   3.9 m/s      0%     100%        2.6 cm      +2.1 cm      2.6 cm       100%
+      Warning: no snow drifts on Lee apron, but some blows in and settles there.
+
+      """)
     expect run_storm(places, winds, "--slab 1 --no-maps").stdout.ends_with("""
       Slope         Label      Top wind  Losing  Gaining  Deepest gain  Mean change  Fresh slab  Deep slab
       S1 Lee apron  unchanged   3.9 m/s      0%     100%        1.8 cm      +1.5 cm      1.8 cm       100%

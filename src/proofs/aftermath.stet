@@ -36,21 +36,6 @@ spec fn has_top_winds(
   }
 }
 
-proof fn reaches_now_or_before(
-  storm: Storm,
-  now: Size,
-  ground: Terrain,
-  threshold: Speed,
-  column: Int,
-  row: Int,
-) {
-  require now < storm.periods.size
-
-  claim has_reached(storm, now + 1, ground, threshold, column, row)
-    == (has_reached(storm, now, ground, threshold, column, row)
-      or reaches(storm.periods[now], ground, threshold, column, row))
-}
-
 proof fn keeps_top_winds(
   before: Grid<Total>,
   winds: Winds,
@@ -67,18 +52,6 @@ proof fn keeps_top_winds(
   require drift.has_speeds_of(daily, winds, storm.periods[now].forecast.speed)
 
   claim has_top_winds(sums, storm, now + 1, ground, threshold)
-
-  prove every row in 0..sums.rows {
-    every column in 0..sums.columns {
-      top = sums.at(column, row).drift.speed
-      not top.is_nan()
-        and (top >= threshold) == has_reached(storm, now + 1, ground, threshold, column, row)
-    }
-  } by {
-    reaches_now_or_before(storm, now, ground, threshold, column, row)
-    prove reaches(storm.periods[now], ground, threshold, column, row)
-      == (daily.at(column, row).speed >= threshold)
-  }
 }
 
 proof fn follows_the_winds(

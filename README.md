@@ -153,7 +153,8 @@ storm takes more time, but keeps no more grids: 200 winds took 29 seconds and ab
 
 A change of speed needs no new solving, so a storm from one direction is much quicker: 72 hourly westerlies
 on a million heights take about 20 seconds and 1.1 GB. Each other stability in it adds the time of one wind,
-and so does each change of direction.
+and so does each change of direction. With all four stabilities, and calms between, it took 57 seconds
+and 1.3 GB.
 
 ### Deep slabs
 Fresh slab may be just one cell. To see how much of each slope is left with a deep slab, say what's deep:

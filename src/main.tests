@@ -1,16 +1,11 @@
 // These tests run the real main on a simulated machine.
 import server/scenarios { CommandResult, run_command, write_file }
+import ./end_to_end/command { failed }
+import ./end_to_end/inputs { hill_grid, level, one_wind, ridge_row }
 import ./exact { Hill }
 
-const header = "ncols 3\nnrows 2\nxllcorner 0\nyllcorner 0\ncellsize 100\nNODATA_value -1\n"
-
 fn with_tool(scene: fn()) {
-  level = "{header}5 5 5\n5 5 5\n"
   scenarios.run(main, autostart: false, files: [("level.asc", level)], scene)
-}
-
-fn failed(exit_code: u8, message: Str) -> CommandResult {
-  CommandResult { exit_code, stderr: "skiwind: {message}\n" }
 }
 
 test "each lift's crosswind is reported" with scenarios {
@@ -156,96 +151,10 @@ test "a mistake in the places is refused" with scenarios {
   })
 }
 
-test "a grid with a missing height is refused, and so is a missing file" with scenarios {
-  with_tool(() => {
-    write_file("gap.asc", "{header}5 5 5\n5 5 -1\n")
-    expect run_command("gap.asc --speed 8 --from 270")
-      == failed(1, "gap.asc: the height in row 2, column 3 is missing: found -1")
-    expect run_command("none.asc --speed 8 --from 270")
-      == failed(2, "none.asc: no such file or folder")
-  })
-}
-
-test "a gap that's marked -999 is refused, though the header doesn't say so" with scenarios {
-  with_tool(() => {
-    write_file("gap.asc", "{header}1805 -999 1807\n1800 1801 1802\n")
-    expect run_command("gap.asc --speed 8 --from 270")
-      == failed(1, "gap.asc: the height in row 1, column 2 is missing: found -999")
-  })
-}
-
-// A row of 30 m cells across a ridge, whose crest is 165 m from its west edge.
-const ridge_row = "2000 2010 2030 2055 2080 2100 2080 2055 2035 2020 2010 2005 2000 2000\n"
-
 // Writes a grid that has a line for each row.
 fn write_ground(rows: Str, cell_size: Int) {
   size = "ncols {rows.lines()[0].words().count()}\nnrows {rows.lines().size}"
   write_file("ground.asc", "{size}\nxllcorner 0\nyllcorner 0\ncellsize {cell_size}\n{rows}")
-}
-
-// Runs a westerly of 5 m/s over such a grid.
-fn run_on(rows: Str, cell_size: Int) -> CommandResult {
-  write_ground(rows, cell_size)
-  run_command("ground.asc --speed 5 --from 270 --no-maps")
-}
-
-fn seems_missing(pair: Str) -> CommandResult {
-  failed(1, "ground.asc: a height seems to be missing: {pair}")
-}
-
-test "a gap that's filled with 0 is refused, and so is a last height that's cut short"
-    with scenarios {
-  with_tool(() => {
-    expect run_on("{ridge_row}{ridge_row.replace("2035", "0")}{ridge_row}", 30)
-      == seems_missing("row 2, column 8 has 2055, but row 2, column 9 has 0")
-    expect run_on("{ridge_row}{ridge_row.trim_suffix("00\n")}", 30)
-      == seems_missing("row 2, column 13 has 2000, but row 2, column 14 has 20")
-  })
-}
-
-test "a step of 500 m down to the sea is ground, but no more than that" with scenarios {
-  with_tool(() => {
-    expect run_on("500 500 500\n500 501 500\n0 0 0\n", 30)
-      == seems_missing("row 2, column 2 has 501, but row 3, column 2 has 0")
-    expect run_on("500 500 500\n500 500 500\n0 0 0\n", 30) == CommandResult {
-      stdout: """
-        Forecast  5 m/s from 270°, in neutral air
-        Ground    3 by 3 cells of 30 m, from 0 to 500 m high
-        Wind      5.0 to 5.0 m/s, at 10 m above the ground
-        Drifting  on 100% of the ground, where the wind reaches 5 m/s
-
-        """,
-    }
-  })
-}
-
-test "on wide cells, a step of five cell widths is ground, but no more than that" with scenarios {
-  with_tool(() => {
-    expect run_on("1000 2000 3001\n", 200)
-      == seems_missing("row 1, column 2 has 2000, but row 1, column 3 has 3001")
-    expect run_on("1000 2000 3000\n", 200) == CommandResult {
-      stdout: """
-        Forecast  5 m/s from 270°, in neutral air
-        Ground    3 by 1 cells of 200 m, from 1000 to 3000 m high
-        Wind      3.0 to 7.6 m/s, at 10 m above the ground
-        Drifting  on 33% of the ground, where the wind reaches 5 m/s
-
-        """,
-    }
-  })
-}
-
-test "ground that can't be solved is refused, with no report" with scenarios {
-  with_tool(() => {
-    heights = "0 500 0 500 500 0 500 0 ".repeat(2)
-    write_file("spikes.asc", "ncols 4 nrows 4 xllcorner 0 yllcorner 0 cellsize 0.1\n{heights}")
-    problem = "the wind couldn't be solved, since the ground is too jagged for its cell size"
-    expect run_command("spikes.asc --speed 8 --from 250 --stability very-stable")
-      == failed(1, "spikes.asc: {problem}")
-    write_file("storm", one_wind)
-    expect run_command("spikes.asc --storm storm --stability very-stable")
-      == failed(1, "spikes.asc: {problem}")
-  })
 }
 
 test "a wind that equals the threshold reaches it, in the summary too" with scenarios {
@@ -271,13 +180,6 @@ test "ten knots reaches a threshold of ten knots" with scenarios {
 
           """,
       }
-  })
-}
-
-test "ground that's just below sea level is 0 m high, with no minus sign" with scenarios {
-  with_tool(() => {
-    write_file("shore.asc", "{header}-0.2 -0.2 -0.2\n-0.2 -0.2 -0.2\n")
-    expect run_command("shore.asc --speed 5 --from 250").stdout.contains("from 0 to 0 m high")
   })
 }
 
@@ -487,22 +389,6 @@ test "a share that ties is rounded up, and four fifths is enough, wherever the g
   with_tool(() => expect_slopes(places.join(""), 10, expected, corner))
 }
 
-const hill_grid = """
-  ncols 12
-  nrows 8
-  xllcorner 0
-  yllcorner 0
-  cellsize 50
-  2000 2002 2006 2012 2020 2025 2023 2016 2008 2003 2001 2000
-  2001 2004 2012 2026 2043 2052 2048 2033 2017 2006 2002 2000
-  2002 2006 2019 2042 2069 2085 2078 2053 2027 2010 2003 2001
-  2002 2008 2024 2053 2087 2107 2098 2067 2034 2013 2004 2001
-  2002 2008 2023 2051 2085 2104 2096 2065 2033 2012 2003 2001
-  2001 2006 2017 2039 2064 2079 2072 2049 2025 2009 2003 2001
-  2001 2003 2010 2023 2038 2046 2042 2029 2015 2005 2002 2000
-  2000 2002 2005 2010 2017 2021 2019 2013 2007 2002 2001 2000
-  """
-
 const hill_places = """
   slope West Face: 110,120 260,120 260,310 110,310
   slope East Bowl: 320,130 470,160 440,320 320,300
@@ -583,8 +469,6 @@ test "a storm's slopes are judged on their totals, and a calm one is still uncha
     }
   })
 }
-
-const one_wind = "2027-01-09 06:00 8 250\n2027-01-09 12:00 end\n"
 
 test "a mistake in a storm is refused, and so is a missing storm" with scenarios {
   with_tool(() => {
@@ -996,7 +880,7 @@ test "the report ends with a warning for each place that's near a cliff" with sc
 test "a storm warns of cliffs too, at a slant to the grid, and only along a lift's own line"
     with scenarios {
   // The tower in the southwest is a cliff. The knoll is just two cell widths high, so it isn't.
-  level = "{"2000 ".repeat(12)}\n"
+  flat = "{"2000 ".repeat(12)}\n"
   knoll = "{"2000 ".repeat(10)}2020 2000\n"
   tower = "2000 2025 {"2000 ".repeat(10)}\n"
   places = """
@@ -1011,7 +895,7 @@ test "a storm warns of cliffs too, at a slant to the grid, and only along a lift
       "storm",
       "2027-01-09 00:00 10 250\n2027-01-09 12:00 8 180 stable\n2027-01-10 00:00 end\n",
     )
-    rows = "{level}{knoll}{level.repeat(6)}{tower}{level}"
+    rows = "{flat}{knoll}{flat.repeat(6)}{tower}{flat}"
     expect run_places(rows, 10, places, "--storm storm") == CommandResult {
       stdout: """
         Storm     2027-01-09 00:00 to 2027-01-10 00:00
@@ -1068,16 +952,6 @@ test "two places on one line are refused, and so is a remark with points" with s
     expect run_places(ridge_row.repeat(2), 30, places, "--speed 10 --from 270") == failed(
       1,
       "places: line 2: a line can have only one place, but this has a point before its last colon",
-    )
-  })
-}
-
-test "a grid whose ncols and nrows are swapped is refused" with scenarios {
-  with_tool(() => {
-    write_file("hill.asc", hill_grid.replace("ncols 12\nnrows 8", "ncols 8\nnrows 12"))
-    expect run_command("hill.asc --speed 10 --from 270 --no-maps") == failed(
-      1,
-      "hill.asc: ncols and nrows seem to be swapped: expected 12 rows of 8 heights, but found 8 of 12",
     )
   })
 }

@@ -1,7 +1,9 @@
 // The grids, places and storms that several subjects' tests use.
 
+pub const at_origin = "xllcorner 0\nyllcorner 0"
+
 // Returns a grid's file. `rows` has a line for each row.
-pub fn grid_of(rows: Str, cell_size: Int, corner: Str = "xllcorner 0\nyllcorner 0") -> Text {
+pub fn grid_of(rows: Str, cell_size: Int, corner: Str = at_origin) -> Text {
   size = "ncols {rows.lines()[0].words().count()}\nnrows {rows.lines().size}"
   "{size}\n{corner}\ncellsize {cell_size}\n{rows}"
 }
@@ -14,6 +16,20 @@ pub const level = "{small_header}5 5 5\n5 5 5\n"
 
 // A row of 30 m cells across a steep ridge, whose crest is 165 m from its west edge.
 pub const ridge_row = "2000 2010 2030 2055 2080 2100 2080 2055 2035 2020 2010 2005 2000 2000\n"
+
+// Some of those rows, so that the ridge runs north and south.
+pub fn steep_ridge(rows: Size = 2, corner: Str = at_origin) -> Text {
+  grid_of(ridge_row.repeat(rows), 30, corner)
+}
+
+// One row of 20 m cells across a smooth ridge, whose crest is at x = 1010.
+pub fn smooth_ridge() -> Text {
+  heights =
+    List.filled_by(101, column => (100.0 * (-F64(column - 50).powi(2) / 100.0).exp()).to_fixed(2))
+  grid_of(heights.join(" "), 20)
+}
+
+pub const example_mountain: [u8] = embed "../../example/mountain.asc"
 
 pub const hill_grid = """
   ncols 12

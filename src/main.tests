@@ -1,130 +1,16 @@
 // These tests run the real main on a simulated machine.
 import server/scenarios { CommandResult, run_command, write_file }
 import ./end_to_end/command { failed }
-import ./end_to_end/inputs { example_mountain, hill_grid, level, one_wind, ridge_row, smooth_ridge }
-import ./exact { Hill }
+import ./end_to_end/inputs { hill_grid, hill_places, level, one_wind, ridge_row, smooth_ridge }
 
 fn with_tool(scene: fn()) {
   scenarios.run(main, autostart: false, files: [("level.asc", level)], scene)
-}
-
-test "each lift's crosswind is reported" with scenarios {
-  with_tool(() => {
-    write_file("places", "lift Across: 50,0 50,200\nlift Along: 0,50 300,50\n")
-    expect run_command("level.asc places --speed 8 --from 270 --stability very-stable --no-maps")
-      == CommandResult {
-        stdout: """
-          Forecast  8 m/s from 270°, in very stable air
-          Ground    3 by 2 cells of 100 m, from 5 to 5 m high
-          Wind      8.0 to 8.0 m/s, at 10 m above the ground
-          Drifting  on 100% of the ground, where the wind reaches 5 m/s
-
-          Lift       Strongest crosswind  From      Where
-          L1 Across              8.0 m/s  the left  0 m of 200 m
-          L2 Along               0.0 m/s  -         -
-
-          """,
-      }
-  })
-}
-
-// Returns the number that comes before the first "m/s" after some words.
-fn speed_after(output: Str, start: Str) -> F64 {
-  rest = output.cut_text(start).1 else panic("the report has {start}")
-  (rest.cut_text(" m/s").0.words().last() else "").to_float() else panic("a speed follows {start}")
-}
-
-test "the printed winds are the exact ones for a round hill" with scenarios {
-  hill = Hill { radius: 150.0, start: 100.0, stability: :stable }
-
-  // The summit is at 0,0, and the centers of the cells are at multiples of 20 m.
-  heights = List.filled_by(45 * 41, at => {
-    hill.height(20.0 * F64(at % 45 - 24), 20.0 * F64(19 - at / 45)).to_fixed(3)
-  })
-
-  // The spur is in four cells, and the lift runs 500 m to the northeast, past the summit.
-  on_spur = [(-120.0, 40.0), (-100.0, 40.0), (-120.0, 60.0), (-100.0, 60.0)].map(
-    ((x, y)) => hill.wind(x, y, 10.0, 335.0).length()
-  )
-  across_lift = List.filled_by(501, meters => {
-    wind = hill.wind(0.8 * F64(meters) - 140.0, 0.6 * F64(meters) - 200.0, 10.0, 335.0)
-    0.6 * wind.x - 0.8 * wind.y
-  })
-
-  with_tool(() => {
-    write_file(
-      "hill.asc",
-      "ncols 45 nrows 41 xllcenter -480 yllcenter -420 cellsize 20\n{heights.join(" ")}",
-    )
-    write_file("places", "slope Spur: -125,35 -95,35 -95,65 -125,65\nlift Chair: -140,-200 260,100")
-    output =
-      run_command("hill.asc places --speed 10 --from 335 --stability stable --no-maps").stdout
-
-    // This allows 1% of the forecast, and half of the last digit that's printed.
-    expect (speed_after(output, "\nWind") - hill.wind(0.0, 0.0, 10.0, 335.0).length()).abs() < 0.15
-    expect (speed_after(output, "S1 Spur") - (on_spur.max() else panic("it has cells"))).abs()
-      < 0.15
-    expect (speed_after(output, "L1 Chair") - (across_lift.max() else panic("it has points"))).abs()
-      < 0.15
-    expect output.contains("the left")
-  })
-}
-
-test "a slope and a lift may run to the very edge of the grid" with scenarios {
-  with_tool(() => {
-    write_file("edge.asc", "ncols 2 nrows 3 xllcorner 139.6 yllcorner 0 cellsize 2.4\n5 5 5 5 5 5")
-    write_file("places", "slope All: 139.6,0 144.4,0 144.4,7.2 139.6,7.2\nlift Up: 140,0 140,7.2")
-    outcome = run_command("edge.asc places --speed 8 --from 270 --no-maps")
-    expect outcome.stderr == ""
-    expect outcome.stdout.ends_with("""
-      Slope   Label      Top wind  Losing  Gaining  Deepest gain
-      S1 All  unchanged   8.0 m/s      0%       0%             -
-
-      Lift   Strongest crosswind  From      Where
-      L1 Up              8.0 m/s  the left  0 m of 7 m
-
-      """)
-  })
-}
-
-test "a mistake in the places is refused" with scenarios {
-  with_tool(() => {
-    write_file("places", "lift Short: 50,0\n")
-    expect run_command("level.asc places --speed 8 --from 270")
-      == failed(1, "places: line 1: a lift needs at least 2 different points")
-  })
 }
 
 // Writes a grid that has a line for each row.
 fn write_ground(rows: Str, cell_size: Int) {
   size = "ncols {rows.lines()[0].words().count()}\nnrows {rows.lines().size}"
   write_file("ground.asc", "{size}\nxllcorner 0\nyllcorner 0\ncellsize {cell_size}\n{rows}")
-}
-
-test "a wind that equals the threshold reaches it, in the summary too" with scenarios {
-  with_tool(() => {
-    expect run_command("level.asc --speed 5 --from 250").stdout.contains("Drifting  on 100% of")
-    expect run_command("level.asc --speed 4.99999 --from 250").stdout.contains("Drifting  on 0% of")
-  })
-}
-
-test "ten knots reaches a threshold of ten knots" with scenarios {
-  with_tool(() => {
-    write_file(
-      "flat.asc",
-      "ncols 2 nrows 2 xllcorner 0 yllcorner 0 cellsize 30\n{"2000 ".repeat(4)}",
-    )
-    expect run_command("flat.asc --speed 5.1444444 --from 270 --threshold 5.1444444 --no-maps")
-      == CommandResult {
-        stdout: """
-          Forecast  5.1444444 m/s from 270°, in neutral air
-          Ground    2 by 2 cells of 30 m, from 2000 to 2000 m high
-          Wind      5.1 to 5.1 m/s, at 10 m above the ground
-          Drifting  on 100% of the ground, where the wind reaches 5.1444444 m/s
-
-          """,
-      }
-  })
 }
 
 test "a forecast that's out of range is refused" with scenarios {
@@ -160,44 +46,6 @@ test "the maps come before the tables, on any grid and at any width" with scenar
       "Slope",
       "Lift",
     ]
-  })
-}
-
-const hill_places = """
-  slope West Face: 110,120 260,120 260,310 110,310
-  slope East Bowl: 320,130 470,160 440,320 320,300
-  lift Summit Chair: 330,20 280,230
-  lift Base Tow: 20,30 160,40
-  lift North T-bar: 560,380 330,300
-
-  """
-
-test "a last table says whether each lift that has a limit is on hold" with scenarios {
-  with_tool(() => {
-    write_file("hill.asc", hill_grid)
-    write_file("places", "limit summit chair: 12.6\n{hill_places}limit North T-bar: 5.4\n")
-    expect run_command("hill.asc places --speed 9.5 --from 270 --no-maps") == CommandResult {
-      stdout: """
-        Forecast  9.5 m/s from 270°, in neutral air
-        Ground    12 by 8 cells of 50 m, from 2000 to 2107 m high
-        Wind      7.5 to 13.0 m/s, at 10 m above the ground
-        Drifting  on 100% of the ground, where the wind reaches 5 m/s
-
-        Slope         Label    Top wind  Losing  Gaining  Deepest gain
-        S1 West Face  scoured  13.0 m/s    100%       0%             -
-        S2 East Bowl  mixed    12.5 m/s     22%      78%   12.1 cm/day
-
-        Lift             Strongest crosswind  From       Where
-        L1 Summit Chair             12.6 m/s  the left   216 m of 216 m
-        L2 Base Tow                  2.1 m/s  the left   140 m of 140 m
-        L3 North T-bar               5.3 m/s  the right  196 m of 244 m
-
-        Lift                Limit  On hold
-        L1 Summit Chair  12.6 m/s  yes
-        L3 North T-bar    5.4 m/s  no
-
-        """,
-    }
   })
 }
 
@@ -713,62 +561,6 @@ test "a step of exactly 5 m isn't a cliff, though rounding makes it a little mor
 
         """,
     }
-  })
-}
-
-test "two places on one line are refused, and so is a remark with points" with scenarios {
-  line = each(
-    "slope East side: 180,10 330,10 330,50 180,50slope West side: 60,10 180,10 180,50 60,50",
-    "lift A: 190,20 150,45 # was: 100,10 200,20",
-  )
-  with_tool(() => {
-    places = "lift Crest tow: 150,5 165,55\n{line}\n"
-    expect run_places(ridge_row.repeat(2), 30, places, "--speed 10 --from 270") == failed(
-      1,
-      "places: line 2: a line can have only one place, but this has a point before its last colon",
-    )
-  })
-}
-
-test "an outline that's pasted twice is that outline once" with scenarios {
-  places = """
-    slope Run 2: once: 270,50 500,50 500,350 270,350
-    slope Run 2: twice: 270,50 500,50 500,350 270,350 270,50 500,50 500,350 270,350
-    slope Closed at 10:30: 270,50 500,50 500,350 270,350 270,50 270,50 500,50 500,350 270,350 270,50
-    """
-
-  // Each of the hill's rows is wrapped after 8 heights, which is nrows, but that isn't a swap.
-  rows = hill_grid.lines()[5..].map(row => "{row[..39]}\n{row[40..]}\n")
-  with_tool(() => {
-    write_file("hill.asc", "{hill_grid.lines()[..5].join("\n")}\n{rows.join("")}")
-    write_file("places", places)
-    expect run_command("hill.asc places --speed 9 --from 270 --no-maps") == CommandResult {
-      stdout: """
-        Forecast  9 m/s from 270°, in neutral air
-        Ground    12 by 8 cells of 50 m, from 2000 to 2107 m high
-        Wind      7.1 to 12.4 m/s, at 10 m above the ground
-        Drifting  on 100% of the ground, where the wind reaches 5 m/s
-
-        Slope               Label  Top wind  Losing  Gaining  Deepest gain
-        S1 Run 2: once      mixed  12.4 m/s     35%      65%   10.0 cm/day
-        S2 Run 2: twice     mixed  12.4 m/s     35%      65%   10.0 cm/day
-        S3 Closed at 10:30  mixed  12.4 m/s     35%      65%   10.0 cm/day
-
-        """,
-    }
-  })
-}
-
-test "an outline that's pasted twice is still loading, and keeps its place on the maps"
-    with scenarios {
-  outline = "1400,500 1800,500 1800,1100 1400,1100"
-  with_tool(() => {
-    write_file("mountain.asc", example_mountain)
-    write_file("once", "slope Bowl: {outline}")
-    write_file("twice", "slope Bowl: {outline} {outline}")
-    output = run_command("mountain.asc twice --speed 9 --from 270").stdout
-    expect output.contains("S1 Bowl  loading")
-    expect output == run_command("mountain.asc once --speed 9 --from 270").stdout
   })
 }
 

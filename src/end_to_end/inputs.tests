@@ -47,4 +47,13 @@ pub const hill_grid = """
   2000 2002 2005 2010 2017 2021 2019 2013 2007 2002 2001 2000
   """
 
+pub const hill_places = """
+  slope West Face: 110,120 260,120 260,310 110,310
+  slope East Bowl: 320,130 470,160 440,320 320,300
+  lift Summit Chair: 330,20 280,230
+  lift Base Tow: 20,30 160,40
+  lift North T-bar: 560,380 330,300
+
+  """
+
 pub const one_wind = "2027-01-09 06:00 8 250\n2027-01-09 12:00 end\n"

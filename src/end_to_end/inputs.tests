@@ -57,3 +57,16 @@ pub const hill_places = """
   """
 
 pub const one_wind = "2027-01-09 06:00 8 250\n2027-01-09 12:00 end\n"
+
+// The hill's places with two limits, and a storm that puts one of those lifts on hold twice.
+pub const hill_resort = "limit summit chair: 14\n{hill_places}limit North T-bar: 18.5\n"
+pub const hill_storm = """
+  # time, m/s, from, air
+  2027-12-31 18:00 6 250
+  2027-12-31 21:00 11 260
+  2028-01-01 00:00 13 280 neutral
+
+  2028-01-01 04:30 4 340
+  2028-01-01 06:00 10 80
+  2028-01-01 12:00 end
+  """

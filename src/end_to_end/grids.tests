@@ -16,6 +16,12 @@ test "a grid with a missing height is refused, and so is a missing file" with sc
     == failed(2, "none.asc: no such file or folder")
 }
 
+test "a likely height is missing if the header says that it marks a gap" with scenarios {
+  marked = hill_grid.replace("cellsize 50", "cellsize 50\nNODATA_value 2053")
+  expect run_on(marked, "--speed 10 --from 270")
+    == failed(1, "ground.asc: the height in row 3, column 8 is missing: found 2053")
+}
+
 test "a gap that's marked -999 is refused, though the header doesn't say so" with scenarios {
   expect run_on("{small_header}1805 -999 1807\n1800 1801 1802\n", "--speed 8 --from 270")
     == failed(1, "ground.asc: the height in row 1, column 2 is missing: found -999")

@@ -70,3 +70,11 @@ pub const hill_storm = """
   2028-01-01 06:00 10 80
   2028-01-01 12:00 end
   """
+
+// The two slopes of the hill, and a lift with a bend.
+pub const dogleg_places = """
+  slope West Face: 110,120 260,120 260,310 110,310
+  slope East Bowl: 320,130 470,160 440,320 320,300
+  lift Dogleg: 30,30 220,60 280,380
+  limit Dogleg: 13
+  """

@@ -1,11 +1,22 @@
 // What a places file may have in it.
 import server/scenarios { CommandResult }
 import ./command { failed, run_on }
-import ./inputs { example_mountain, hill_grid, level, steep_ridge }
+import ./inputs { dogleg_places, example_mountain, hill_grid, level, steep_ridge }
 
 test "a mistake in the places is refused" with scenarios {
   expect run_on(level, "--speed 8 --from 270", places: "lift Short: 50,0\n")
     == failed(1, "places: line 1: a lift needs at least 2 different points")
+}
+
+test "a limit for no lift is reported after a later line's mistake" with scenarios {
+  places = "# The resort\r\n\r\nlimit Gone: 15\rlift Chair: 30,30 600.1,60\n"
+  expect run_on(hill_grid, "--speed 10 --from 270", places)
+    == failed(1, "places: line 4: 600.1,60 is outside the grid, which runs from 0,0 to 600,400")
+}
+
+test "a places file that's missing can't be read" with scenarios {
+  expect run_on(hill_grid, "places.txt --speed 10 --from 270")
+    == failed(2, "places.txt: no such file or folder")
 }
 
 test "two places on one line are refused, and so is a remark with points" with scenarios {
@@ -69,4 +80,31 @@ test "an outline that's pasted twice is still loading, and keeps its place on th
   output = run_on(example_mountain, "--speed 9 --from 270", places: twice).stdout
   expect output.contains("S1 Bowl  loading")
   expect output == run_on(example_mountain, "--speed 9 --from 270", places: once).stdout
+}
+
+test "files may have a byte order mark, and any system's line ends" with scenarios {
+  header =
+    "NROWS 8\r\nNCOLS 12\r\nXLLCENTER 25\r\nYLLCENTER 25\r\nCELLSIZE 50\r\nNODATA_value -9999"
+  grid = "\u{feff}{header}\r\n{hill_grid.lines()[5..].join("\r\n")}\r\n"
+  places = "\u{feff}# The resort\r\n\r\n  {dogleg_places.replace("\n", "\r  ")}\r"
+  options = "--speed 8 --from 135 --stability unstable --threshold 7.5 --no-maps"
+  expect run_on(grid, options, places) == CommandResult {
+    stdout: """
+      Forecast  8 m/s from 135°, in unstable air
+      Ground    12 by 8 cells of 50 m, from 2000 to 2107 m high
+      Wind      7.0 to 10.3 m/s, at 10 m above the ground
+      Drifting  on 77% of the ground, where the wind reaches 7.5 m/s
+
+      Slope         Label    Top wind  Losing  Gaining  Deepest gain
+      S1 West Face  mixed    10.3 m/s     24%      53%    2.7 cm/day
+      S2 East Bowl  scoured  10.3 m/s     95%       0%             -
+
+      Lift       Strongest crosswind  From       Where
+      L1 Dogleg              8.5 m/s  the right  258 m of 518 m
+
+      Lift          Limit  On hold
+      L1 Dogleg  13.0 m/s  no
+
+      """,
+  }
 }

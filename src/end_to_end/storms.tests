@@ -162,3 +162,9 @@ test "a mistake in a storm is refused, and so is a missing storm" with scenarios
     == failed(1, "places: line 3: there's no lift named West side")
   expect run_on(level, "--storm none") == failed(2, "none: no such file or folder")
 }
+
+test "a storm whose end is in a comment has no end" with scenarios {
+  storm = "2027-01-09 00:00 9 270\n2027-01-09 06:00 12 270\n# 2027-01-09 12:00 end\n"
+  expect run_on(hill_grid, "", storm: storm)
+    == failed(1, "storm: expected a last line such as 2027-01-10 03:00 end")
+}

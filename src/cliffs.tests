@@ -32,9 +32,10 @@ fn Block.rise_at(self, cell: Cell, width: Int) -> Int {
   (@halves * width / 2 + @nudge) * if @is_pit { -1 } else { 1 }
 }
 
-data Crags { base: Base, blocks: [Block?; 2] }
+// Level ground at some height, with up to two of those blocks.
+data Quarry { base: Base, blocks: [Block?; 2] }
 
-fn Crags.height(self, cell: Cell, width: Int) -> Int {
+fn Quarry.height(self, cell: Cell, width: Int) -> Int {
   @base + @blocks.sum(block => block?.rise_at(cell, width) else 0)
 }
 
@@ -42,7 +43,7 @@ fn all_cells() -> List<Cell> {
   List.filled_by(columns * rows, at => Cell { column: at % columns, row: rows - 1 - at / columns })
 }
 
-fn Crags.terrain(self, width: Int) -> Terrain {
+fn Quarry.terrain(self, width: Int) -> Terrain {
   heights = all_cells().map(cell => "{@height(cell, width)}e-3").join(" ")
   terrain.parse(
     "ncols {columns} nrows {rows} xllcorner 0 yllcorner 0 cellsize {width}e-3\n{heights}"
@@ -53,7 +54,7 @@ fn squared_distance(a: Cell, b: Cell) -> Int {
   (a.column - b.column).pow(2) + (a.row - b.row).pow(2)
 }
 
-fn Crags.near_cells(self, width: Int) -> Set<Cell> {
+fn Quarry.near_cells(self, width: Int) -> Set<Cell> {
   var near = Set<Cell>()
   for a in all_cells() {
     for b in all_cells().filter(other => squared_distance(a, other) == 1) {
@@ -101,12 +102,12 @@ fn as_line(lift: Place) -> Place {
 }
 
 test "every place near a cliff gets exactly one warning, and no other place does" (
-  crags: Crags,
+  quarry: Quarry,
   cell_width: CellWidth,
   drawn: [Corners; 4],
 ) {
   width = cell_width.millimeters
-  (ground, near) = (crags.terrain(width), crags.near_cells(width))
+  (ground, near) = (quarry.terrain(width), quarry.near_cells(width))
   named = places.parse(places_file(drawn, width), ground)
   var expected = ""
   for (letter, outlines) in [("S", named.slopes), ("L", named.lifts.map(lift => as_line(lift)))] {
@@ -136,9 +137,9 @@ test "a step or a distance that ties is judged the same at any height" {
   width = cell_width.millimeters
   for halves in [4, 5, 10] {
     tower = Block { column: 1, row: 1, halves, nudge: 0, is_pit: false, is_wide: false }
-    expected = Crags { base: 0, blocks: [tower, none] }.near_cells(width)
+    expected = Quarry { base: 0, blocks: [tower, none] }.near_cells(width)
     for base in 2_043_000..2_048_000 by 100 {
-      near = near_cells(Crags { base, blocks: [tower, none] }.terrain(width))
+      near = near_cells(Quarry { base, blocks: [tower, none] }.terrain(width))
       expect Set.of(all_cells().filter(cell => near.at(cell.column, cell.row))) == expected
     }
   }

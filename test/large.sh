@@ -1,17 +1,8 @@
 #!/bin/sh
-# Runs the built program on a million heights: a 5 km square of ridges and gullies, in 5 m cells.
+# Runs the built program on a million heights, with large and ragged slopes.
 set -eu
 
-awk 'BEGIN {
-  print "ncols 1000\nnrows 1000\nxllcorner 0\nyllcorner 0\ncellsize 5"
-  for (y = 4997.5; y > 0; y -= 5) {
-    for (x = 2.5; x < 5000; x += 5) {
-      peak = 700 * exp(-((x - 2500) ^ 2 + (y - 2500) ^ 2) / 1000 ^ 2)
-      printf "%.2f ", 1800 + peak + 2 * sin(x / 70) * cos(y / 110)
-    }
-    print ""
-  }
-}' > large.asc
+awk -v cell=5 -f "$(dirname "$0")/peak.awk" > peak.asc
 
 cat > places <<END
 slope West: 1800,2300 2300,2300 2300,2700 1800,2700
@@ -31,7 +22,7 @@ awk 'BEGIN {
   print ""
 }' >> places
 
-"$PROGRAM" large.asc places --speed 12 --from 270 > out
+"$PROGRAM" peak.asc places --speed 12 --from 270 > out
 for row in '^S1 West  *scoured ' '^S2 East  *loading ' '^S3 All  *mixed ' \
   '^S4 Couloir  *mixed  *16.8 m/s  *13%  *39%  *12.2 cm/day' \
   '^S5 Ragged  *loading ' '^L1 Chair .* the left '; do

@@ -3,16 +3,7 @@
 # times as long as one wind does. That's in processor time, since other scripts run beside this one.
 set -eu
 
-awk 'BEGIN {
-  print "ncols 1000\nnrows 1000\nxllcorner 0\nyllcorner 0\ncellsize 5"
-  for (y = 4997.5; y > 0; y -= 5) {
-    for (x = 2.5; x < 5000; x += 5) {
-      peak = 700 * exp(-((x - 2500) ^ 2 + (y - 2500) ^ 2) / 1000 ^ 2)
-      printf "%.2f ", 1800 + peak + 2 * sin(x / 70) * cos(y / 110)
-    }
-    print ""
-  }
-}' > peak.asc
+awk -v cell=5 -f "$(dirname "$0")/peak.awk" > peak.asc
 
 cat > places <<END
 slope West: 1800,2300 2300,2300 2300,2700 1800,2700

@@ -3,16 +3,7 @@
 # holds to what those winds give alone. Then it runs a storm that leaves a deep slab.
 set -eu
 
-awk 'BEGIN {
-  print "ncols 200\nnrows 200\nxllcorner 0\nyllcorner 0\ncellsize 25"
-  for (y = 4987.5; y > 0; y -= 25) {
-    for (x = 12.5; x < 5000; x += 25) {
-      peak = 700 * exp(-((x - 2500) ^ 2 + (y - 2500) ^ 2) / 1000 ^ 2)
-      printf "%.2f ", 1800 + peak + 2 * sin(x / 70) * cos(y / 110)
-    }
-    print ""
-  }
-}' > peak.asc
+awk -v cell=25 -f "$(dirname "$0")/peak.awk" > peak.asc
 
 cat > places <<END
 slope West: 1800,2300 2300,2300 2300,2700 1800,2700

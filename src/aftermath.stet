@@ -1,7 +1,7 @@
 // Everything that a storm's report says, before it's put into words.
 part proofs/aftermath
 
-import ./drift { DeepSlab, Drift }
+import ./drift { Rate }
 import ./footprint { Part }
 import ./forecast { Forecast, Speed }
 import ./grid { Grid }
@@ -13,11 +13,11 @@ import ./slopes { SlopeOutlook }
 import ./solver
 import ./storm { Period, Storm }
 import ./terrain { Terrain }
-import ./totals { Total }
+import ./totals { DeepSlab, Total }
 import ./wind { Winds }
 
 pub data Aftermath {
-  drifts: Grid<Drift>,
+  totals: Grid<Total>,
   weakest_wind: F64,
   slopes: List<SlopeOutlook>,
   lifts: List<LiftInStorm>,
@@ -50,7 +50,7 @@ spec fn is_true_to(
     }
   }
 
-  is_gaining = any patch in outlook.patches { patch.drift.change >= 0.5 }
+  is_gaining = any patch in outlook.patches { patch.total.change >= 0.5 }
   if outlook.label == :unchanged { not (is_windy and is_gaining) } else { is_windy }
 }
 
@@ -79,7 +79,7 @@ pub fn of(
   claim if succeeds {
     identical(
       result.slopes,
-      slopes.assess(places.slopes, ground, result.drifts, threshold, deep_slab),
+      slopes.assess(places.slopes, ground, result.totals, threshold, deep_slab),
     )
   }
 
@@ -124,6 +124,7 @@ pub fn of(
 
   // A period's grids are dropped once they're added, so a longer storm needs no more of them.
   var sums = ground.heights.map(_ => totals.before_storm)
+  var weakest_wind = F64.infinity()
   var crosswinds = List<List<LiftOutlook>>()  // by period, and then by lift
   var peak_winds: Winds? = none
   var solved = Patterns()
@@ -155,16 +156,16 @@ pub fn of(
 
     proof patterns.are_few(solved)
     winds = solved.near_ground(ground, period.forecast)
-    daily = drift.over(winds, period.forecast.speed, ground.cell_size, threshold)
+    rates = drift.over(winds, period.forecast.speed, ground.cell_size, threshold)
     spec before = sums
-    sums = totals.after(sums, daily, period.days())
-    proof keeps_top_winds(before, winds, daily, sums, storm, now, ground, threshold)
+    sums = totals.after(sums, rates, period.days())
+    proof keeps_top_winds(before, winds, rates, sums, storm, now, ground, threshold)
+    weakest_wind = min(weakest_wind, drift.weakest_wind(rates))
     crosswinds.push(places.lifts.map(lift => lifts.assess(lift, ground, winds)))
     if period.start == peak.start { peak_winds = winds }
   }
 
-  drifts = sums.map(total => total.drift)
-  outlooks = slopes.assess(places.slopes, ground, drifts, threshold, deep_slab)
+  outlooks = slopes.assess(places.slopes, ground, sums, threshold, deep_slab)
   prove every at, slope in places.slopes {
     is_true_to(outlooks[at], footprint.of(slope, ground), storm, ground, threshold)
   } by {
@@ -172,7 +173,6 @@ pub fn of(
       outlooks[at],
       footprint.of(slope, ground),
       sums,
-      drifts,
       storm,
       ground,
       threshold,
@@ -181,8 +181,8 @@ pub fn of(
   }
 
   Aftermath {
-    drifts,
-    weakest_wind: sums.cells.map(total => total.weakest_wind).min() else panic("a grid has a cell"),
+    totals: sums,
+    weakest_wind,
     slopes: outlooks,
     lifts: List.filled_by(places.lifts.size, at => {
       holds.assess(storm, crosswinds.map(each => each[at]), places.limits.get(at))

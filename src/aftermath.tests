@@ -91,21 +91,22 @@ test "a slope has the sum of what each period gives alone" (lines: Lines, is_old
   threshold: Speed = if is_old_snow { 10.0 } else { 5.0 }
   alone = lines.map(line => findings.of(ground(), resort(), line.forecast(), threshold))
   found = of(ground(), resort(), storm_of(lines), threshold)
-  expect found.weakest_wind == alone.flat_map(run => run.drifts.cells.map(cell => cell.speed)).min()
+  expect found.weakest_wind
+    == alone.flat_map(run => run.totals.cells.map(cell => cell.top_wind)).min()
   for at, outlook in found.slopes {
     var deepest = 0.0, volume = 0.0, area = 0.0
     for place, patch in outlook.patches {
       var total = 0.0, slab = 0.0, top = 0.0
       for period, line in lines {
-        daily = alone[period].slopes[at].patches[place].drift
+        daily = alone[period].slopes[at].patches[place].total
         total += daily.change * F64(line.minutes) / 1440.0
         slab += daily.change * F64(line.minutes) / 1440.0
         if slab < 0.0 { slab = 0.0 }
-        top = max(top, daily.speed)
+        top = max(top, daily.top_wind)
       }
 
-      expect is_near(patch.drift.change, total) and patch.drift.speed == top
-      expect is_near(patch.drift.slab, slab)
+      expect is_near(patch.total.change, total) and patch.total.top_wind == top
+      expect is_near(patch.total.slab, slab)
       deepest = max(deepest, slab)
       volume += total * F64(patch.area.size)
       area += F64(patch.area.size)

@@ -23,23 +23,18 @@ const settling_distance = 50.0
 // Turns kilograms a second on a square meter into centimeters a day of drifts that weigh 300 kg/m³.
 const to_depth_per_day = 86_400.0 * 100.0 / 300.0
 
-// A smaller change than this, in centimeters a day, doesn't count as a gain or a loss.
-pub const noticeable = 0.5
-
 // In m/s. Rounding moves the wind over level ground by far less than this, on any real grid.
 const noise = 5e-7
 
-// What happens on one cell. `change` is in centimeters a day, and is positive where snow collects.
-// For a whole storm, `speed` is the top wind and `change` is in centimeters. So is `slab`, which
-// only a storm leaves.
-pub data Drift { speed: F64, change: F64, slab: F64 = 0.0 }
+// How fast one wind changes the snow on a cell, for as long as it blows.
+pub data Rate {
+  speed: F64,       // of the wind, in m/s
+  cm_per_day: F64,  // positive where snow collects
+}
 
-// The slab that the forecaster counts as deep, in centimeters.
-pub type DeepSlab = F64 where 0.5 <= it <= 1000.0, "has to be from 0.5 to 1000 cm"
-
-pub fn Drift.gains(self) -> Bool { @change >= noticeable }
-pub fn Drift.loses(self) -> Bool { @change <= -noticeable }
-pub fn Drift.has_slab(self, deep: DeepSlab) -> Bool { @slab >= deep }
+pub fn weakest_wind(rates: Grid<Rate>) -> F64 {
+  rates.cells.min_by(rate => rate.speed)?.speed else panic("a grid has a cell")
+}
 
 // What one cell's wind does to snow.
 data Carrier { heading: Vec2<F64>, capacity: F64 }
@@ -60,15 +55,15 @@ pub spec fn speed_at(winds: Winds, forecast_speed: Speed, column: Int, row: Int)
 }
 
 // Each cell has the speed of its own wind.
-pub spec fn has_speeds_of(drifts: Grid<Drift>, winds: Winds, forecast_speed: Speed) -> Bool {
-  drifts.columns == winds.columns and drifts.rows == winds.rows and every row in 0..winds.rows {
+pub spec fn has_speeds_of(rates: Grid<Rate>, winds: Winds, forecast_speed: Speed) -> Bool {
+  rates.columns == winds.columns and rates.rows == winds.rows and every row in 0..winds.rows {
     every column in 0..winds.columns {
-      identical(drifts.at(column, row).speed, speed_at(winds, forecast_speed, column, row))
+      identical(rates.at(column, row).speed, speed_at(winds, forecast_speed, column, row))
     }
   }
 }
 
-pub fn over(winds: Winds, forecast_speed: Speed, cell_size: F64, threshold: Speed) -> Grid<Drift> {
+pub fn over(winds: Winds, forecast_speed: Speed, cell_size: F64, threshold: Speed) -> Grid<Rate> {
   claim has_speeds_of(result, winds, forecast_speed)
 
   carriers = winds.map(each => Carrier(each, threshold))
@@ -76,11 +71,11 @@ pub fn over(winds: Winds, forecast_speed: Speed, cell_size: F64, threshold: Spee
   grid.filled_by(winds.columns, winds.rows, (column, row) => {
     excess = loads.at(column, row) - carriers.at(column, row).capacity
     speed = winds.at(column, row).length()
-    Drift {
+    Rate {
       // A wind that the ground has left alone gets the forecast's very number, so that the solver's
       // noise can't decide a tie with the threshold.
       speed: if (speed - forecast_speed).abs() < noise { forecast_speed } else { speed },
-      change: excess / settling_distance * to_depth_per_day,
+      cm_per_day: excess / settling_distance * to_depth_per_day,
     }
   })
 }

@@ -7,7 +7,7 @@ test "an even wind carries snow past, and changes nothing" {
   blowing =
     each(vec3(20.0, 0.0, 0.0), vec3(-9.0, 14.0, 0.0), vec3(-3.0, -30.0, 5.0), vec3(0.0, 0.0, 0.0))
   for cell in over(grid.filled_by(5, 4, (_, _) => blowing), blowing.length(), 10.0, 5.0).cells {
-    expect cell.change.abs() < 1e-6
+    expect cell.cm_per_day.abs() < 1e-6
   }
 }
 
@@ -16,7 +16,7 @@ test "a load is dropped over some distance behind a shelter" {
 
   // The load is 0.1125 kg/m/s, which would lay 64.8 cm a day on 50 m. Each cell takes half of it.
   for at, change in [0.0, 32.4, 16.2, 8.1] {
-    expect (over(winds, 15.0, 50.0, 5.0).cells[at].change - change).abs() < 1e-9
+    expect (over(winds, 15.0, 50.0, 5.0).cells[at].cm_per_day - change).abs() < 1e-9
   }
 }
 
@@ -24,8 +24,8 @@ test "a ridge is scoured to windward, and loaded in its lee" {
   ridge = samples.shaped(81, 1, (x, _) => 50.0 * (-x * x / 20_000.0).exp())
   (from, windward, lee) = each((270.0, 32, 52), (90.0, 48, 28))
   winds = wind.near_ground(ridge, Forecast { speed: 12.0, from, stability: :neutral })
-  drifts = over(winds, 12.0, 10.0, 5.0)
-  expect drifts.at(windward, 0).loses() and drifts.at(lee, 0).gains()
+  rates = over(winds, 12.0, 10.0, 5.0)
+  expect rates.at(windward, 0).cm_per_day <= -0.5 and rates.at(lee, 0).cm_per_day >= 0.5
 }
 
 // The winds may whirl or collide. The edge is calm, so no snow comes in or goes out.
@@ -42,9 +42,9 @@ test "snow is only moved, and never from a calm cell" (inner: [(i8, i8); 16], th
 
   limit = F64(threshold) / 2.0
   cells = over(winds, 0.0, 10.0, limit).cells
-  moved = math.sum_of(cells, cell => cell.change.abs())
-  expect math.sum_of(cells, cell => cell.change).abs() <= 1e-6 * (1.0 + moved)
-  expect cells.all(cell => cell.speed >= limit or cell.change >= 0.0)
+  moved = math.sum_of(cells, cell => cell.cm_per_day.abs())
+  expect math.sum_of(cells, cell => cell.cm_per_day).abs() <= 1e-6 * (1.0 + moved)
+  expect cells.all(cell => cell.speed >= limit or cell.cm_per_day >= 0.0)
   if cells.all(cell => cell.speed < limit) { expect moved == 0.0 }
 }
 

@@ -1,6 +1,6 @@
 // Everything that a report says, before it's put into words. The claims here join each label and
 // crosswind to the wind that was solved for this ground and this forecast.
-import ./drift { Drift }
+import ./drift { Rate }
 import ./footprint { Part }
 import ./forecast { Forecast, Speed }
 import ./grid { Grid }
@@ -8,11 +8,13 @@ import ./lifts { LiftOutlook }
 import ./places { Places }
 import ./slopes { SlopeOutlook }
 import ./terrain { Terrain }
+import ./totals { Total }
 import ./wind { Winds }
 
 pub data Findings {
   winds: Winds,
-  drifts: Grid<Drift>,
+  weakest_wind: F64,
+  totals: Grid<Total>,  // after one day
   slopes: List<SlopeOutlook>,
   lifts: List<LiftOutlook>,
 }
@@ -34,7 +36,7 @@ spec fn is_true_to(
   // It's judged by at least one cell, and by the mountain's own wind in each.
   is_read = parts.size > 0 and outlook.patches.size == parts.size and every at, part in parts {
     winds.has(part.cell.column, part.cell.row)
-      and identical(outlook.patches[at].drift.speed, speed_at(winds, forecast, part))
+      and identical(outlook.patches[at].total.top_wind, speed_at(winds, forecast, part))
   }
 
   // It's unchanged if that wind is below the threshold in all of them.
@@ -42,7 +44,7 @@ spec fn is_true_to(
 
   // If the wind reaches the threshold in one, snow that collects in any other isn't overlooked.
   is_collecting = any part in parts { speed_at(winds, forecast, part) >= threshold }
-    and any patch in outlook.patches { patch.drift.change >= 0.5 }
+    and any patch in outlook.patches { patch.total.change >= 0.5 }
 
   is_read and if outlook.label == :unchanged { not is_collecting } else { not is_calm }
 }
@@ -52,11 +54,14 @@ proof fn follows_the_wind(
   parts: [Part],
   winds: Winds,
   forecast: Forecast,
-  drifts: Grid<Drift>,
+  rates: Grid<Rate>,
+  daily: Grid<Total>,
   threshold: Speed,
 ) {
-  require drift.has_speeds_of(drifts, winds, forecast.speed)
-  require slopes.are_read_from(outlook.patches, parts, drifts)
+  require drift.has_speeds_of(rates, winds, forecast.speed)
+  require daily.columns == rates.columns and daily.rows == rates.rows
+  require every at, rate in rates.cells { identical(daily.cells[at].top_wind, rate.speed) }
+  require slopes.are_read_from(outlook.patches, parts, daily)
   require outlook.label == slopes.label_of(outlook.patches, threshold)
 
   claim is_true_to(outlook, parts, winds, forecast, threshold)
@@ -65,11 +70,14 @@ proof fn follows_the_wind(
 pub fn of(ground: Terrain, places: Places, forecast: Forecast, threshold: Speed) -> Findings {
   claim if succeeds { identical(result.winds, wind.near_ground(ground, forecast)) }
   claim if succeeds {
-    identical(result.drifts, drift.over(result.winds, forecast.speed, ground.cell_size, threshold))
+    identical(
+      result.totals,
+      totals.after_one_day(drift.over(result.winds, forecast.speed, ground.cell_size, threshold)),
+    )
   }
 
   claim if succeeds {
-    identical(result.slopes, slopes.assess(places.slopes, ground, result.drifts, threshold))
+    identical(result.slopes, slopes.assess(places.slopes, ground, result.totals, threshold))
   }
 
   claim if succeeds { result.slopes.size == places.slopes.size }
@@ -86,14 +94,29 @@ pub fn of(ground: Terrain, places: Places, forecast: Forecast, threshold: Speed)
   }
 
   winds = wind.near_ground(ground, forecast)
-  drifts = drift.over(winds, forecast.speed, ground.cell_size, threshold)
-  outlooks = slopes.assess(places.slopes, ground, drifts, threshold)
+  rates = drift.over(winds, forecast.speed, ground.cell_size, threshold)
+  daily = totals.after_one_day(rates)
+  outlooks = slopes.assess(places.slopes, ground, daily, threshold)
   prove every at, slope in places.slopes {
     is_true_to(outlooks[at], footprint.of(slope, ground), winds, forecast, threshold)
   } by {
-    follows_the_wind(outlooks[at], footprint.of(slope, ground), winds, forecast, drifts, threshold)
+    follows_the_wind(
+      outlooks[at],
+      footprint.of(slope, ground),
+      winds,
+      forecast,
+      rates,
+      daily,
+      threshold,
+    )
   }
 
   crosswinds = places.lifts.map(lift => lifts.assess(lift, ground, winds))
-  Findings { winds, drifts, slopes: outlooks, lifts: crosswinds }
+  Findings {
+    winds,
+    weakest_wind: drift.weakest_wind(rates),
+    totals: daily,
+    slopes: outlooks,
+    lifts: crosswinds,
+  }
 }

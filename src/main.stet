@@ -3,13 +3,14 @@ import cli
 import io
 import system
 import ./canvas { Width }
-import ./drift { DeepSlab }
+import ./drift
 import ./forecast { Bearing, Forecast, Speed, Stability }
 import ./places { Places }
 import ./report
 import ./solver { SolveError }
 import ./storm { Storm }
 import ./terrain { Terrain }
+import ./totals { DeepSlab }
 
 // No report comes from a grid with a step that gives away a missing height.
 claim before report.write(ground, _, _, _, _) { terrain.has_no_sheer_step(ground) }

@@ -2,12 +2,12 @@
 import math
 import vectors { Vec3 }
 import ./canvas { Canvas, Width }
-import ./drift { Drift }
 import ./grid { Grid }
 import ./outline { Cell }
 import ./places { Places }
 import ./storm
 import ./terrain { Terrain }
+import ./totals { Total, noticeable }
 import ./wind { Winds }
 
 // What the maps and the tables call the slope or the lift at this position in its list.
@@ -145,28 +145,28 @@ fn direction(patch: [Vec3<F64>]) -> Text {
   " {arrows[(bearing + 22) / 45 % 8]}{bearing.zero_pad(3)} "
 }
 
-// In centimeters a day, or in a whole storm.
+// A change of this many centimeters gets a heavier mark.
 const heavy = 5.0
 
 pub fn drifting(
-  drifts: Grid<Drift>,
+  totals: Grid<Total>,
   ground: Terrain,
   places: Places,
   width: Width,
   unit: Str = "cm/day",
 ) -> Text {
   patches = canvas.patches(
-    drifts.map(cell => cell.change),
-    canvas.size_for(drifts.columns, drifts.rows, width),
+    totals.map(cell => cell.change),
+    canvas.size_for(totals.columns, totals.rows, width),
   )
-  var map = Canvas(patches.map(patch => drift_mark(mean(patch))), drifts.columns, drifts.rows)
+  var map = Canvas(patches.map(patch => drift_mark(mean(patch))), totals.columns, totals.rows)
   left_off = mark_places(edit map, places, ground)
-  key = "Scoured [=] {heavy}+  [-] {drift.noticeable}+   Loading [░] {drift.noticeable}+  [█] {heavy}+ {unit}\n"
+  key = "Scoured [=] {heavy}+  [-] {noticeable}+   Loading [░] {noticeable}+  [█] {heavy}+ {unit}\n"
   "Drifting snow\n{map.text()}{key}{left_off}"
 }
 
 fn drift_mark(change: F64) -> Char {
-  if change.abs() < drift.noticeable { return ' ' }
+  if change.abs() < noticeable { return ' ' }
   if change > 0.0 {
     return if change >= heavy { '█' } else { '░' }
   }

@@ -1,5 +1,5 @@
 import vectors { vec3 }
-import ./samples
+import ./samples { one_day }
 
 test "the ground is shaded in round bands, under its slopes and lifts" {
   ground = samples.shaped(10, 6, (x, _) => 1000.0 + x)
@@ -76,7 +76,7 @@ test "every key is whole and on its own ground, or else is named below the map" 
   ground = samples.shaped(columns, rows, (_, _) => 0.0)
   lines = List.filled_by(blocks.size, at => blocks[at].line(keys[at], columns, rows))
   named = places.parse(lines.join("\n"), ground)
-  calm = ground.heights.map(_ => Drift { speed: 0.0, change: 0.0 })
+  calm = ground.heights.map(_ => one_day(0.0, 0.0))
   (across, down) = canvas.size_for(columns, rows, width)
   for map in [heights(ground, named, width), drifting(calm, ground, named, width)] {
     shown = keys_on(map)
@@ -120,7 +120,7 @@ test "an arrow flies with the wind, beside the bearing that it comes from" {
 
 test "drifts are marked by their depth" {
   changes = [-9.0, -5.0, -4.9, -0.5, -0.4, 0.4, 0.5, 4.9, 5.0, 9.0]
-  drifts = grid.filled_by(10, 1, (column, _) => Drift { speed: 9.0, change: changes[column] })
-  expect drifting(drifts, samples.shaped(10, 1, (_, _) => 0.0), Places {}, 10).lines()[2]
+  cells = grid.filled_by(10, 1, (column, _) => one_day(9.0, changes[column]))
+  expect drifting(cells, samples.shaped(10, 1, (_, _) => 0.0), Places {}, 10).lines()[2]
     == "│==--  ░░██│"
 }

@@ -3,7 +3,6 @@ import unicode
 import ./aftermath
 import ./canvas { Width }
 import ./cliffs
-import ./drift { DeepSlab, Drift }
 import ./findings
 import ./forecast { Forecast, Speed }
 import ./grid { Grid }
@@ -14,6 +13,7 @@ import ./places { Limit, Places }
 import ./slopes { Patch, SlopeOutlook }
 import ./storm { Storm, time_text }
 import ./terrain { Terrain }
+import ./totals { DeepSlab, Total, noticeable }
 import ./wind
 
 pub fn write(
@@ -24,16 +24,15 @@ pub fn write(
   map_width: Width?,
 ) -> Text {
   found = findings.of(ground, places, forecast, threshold)
-  (winds, drifts) = (found.winds, found.drifts)
+  (winds, totals) = (found.winds, found.totals)
   air = forecast.stability.name.replace("_", " ")
   heading = "Forecast  {forecast.speed} m/s from {forecast.from}°, in {air} air"
-  weakest = drifts.cells.map(cell => cell.speed).min() else panic("a grid has a cell")
-  var sections: List<Text> = [summary(heading, ground, drifts, weakest, threshold)]
+  var sections: List<Text> = [summary(heading, ground, totals, found.weakest_wind, threshold)]
   if map_width is some(width) {
     sections.push(maps.heights(ground, places, width))
     sections.push(maps.speeds(winds, width))
     sections.push(maps.directions(winds, width))
-    sections.push(maps.drifting(drifts, ground, places, width))
+    sections.push(maps.drifting(totals, ground, places, width))
   }
 
   if found.slopes.size > 0 { sections.push(slope_table(found.slopes)) }
@@ -57,12 +56,12 @@ pub fn write_storm(
 ) -> Text {
   found = aftermath.of(ground, places, storm, threshold, deep_slab)
   heading = "Storm     {time_text(storm.start())} to {time_text(storm.end())}"
-  var sections: List<Text> = [summary(heading, ground, found.drifts, found.weakest_wind, threshold)]
+  var sections: List<Text> = [summary(heading, ground, found.totals, found.weakest_wind, threshold)]
   if map_width is some(width) {
     sections.push(maps.heights(ground, places, width))
     sections.push(maps.speeds(found.peak_winds, width, storm.peak().start))
     sections.push(maps.directions(found.peak_winds, width, storm.peak().start))
-    sections.push(maps.drifting(found.drifts, ground, places, width, "cm"))
+    sections.push(maps.drifting(found.totals, ground, places, width, "cm"))
   }
 
   if found.slopes.size > 0 { sections.push(storm_slope_table(found.slopes, deep_slab)) }
@@ -77,16 +76,16 @@ pub fn write_storm(
 fn summary(
   heading: Str,
   ground: Terrain,
-  drifts: Grid<Drift>,
+  totals: Grid<Total>,
   weakest: F64,
   threshold: Speed,
 ) -> Text {
-  strongest = drifts.cells.map(cell => cell.speed).max() else panic("a grid has a cell")
+  strongest = totals.cells.map(cell => cell.top_wind).max() else panic("a grid has a cell")
   """
     {heading}
-    Ground    {drifts.columns} by {drifts.rows} cells of {ground.cell_size} m, from {ground.lowest().round_to(0)} to {ground.highest().round_to(0)} m high
+    Ground    {totals.columns} by {totals.rows} cells of {ground.cell_size} m, from {ground.lowest().round_to(0)} to {ground.highest().round_to(0)} m high
     Wind      {weakest.to_fixed(1)} to {strongest.to_fixed(1)} m/s, at {wind.reading_height} m above the ground
-    Drifting  on {share(drifts.cells, cell => cell.speed >= threshold)} of the ground, where the wind reaches {threshold} m/s
+    Drifting  on {share(totals.cells, cell => cell.top_wind >= threshold)} of the ground, where the wind reaches {threshold} m/s
 
     """
 }
@@ -100,12 +99,12 @@ fn percentage(part: i128, whole: i128, doubt: i128 = 0) -> Text {
 }
 
 // Returns the percentage of cells that pass a test.
-fn share(cells: [Drift], passes: fn(Drift) -> Bool) -> Text {
+fn share(cells: [Total], passes: fn(Total) -> Bool) -> Text {
   percentage(cells.count(passes), cells.size)
 }
 
 // Returns the percentage of a slope's area that passes a test.
-fn area_share(patches: [Patch], passes: fn(Drift) -> Bool) -> Text {
+fn area_share(patches: [Patch], passes: fn(Total) -> Bool) -> Text {
   percentage(
     slopes.area_where(patches, passes),
     slopes.area_where(patches, _ => true),
@@ -152,7 +151,7 @@ fn slope_row(at: Int, outlook: SlopeOutlook, unit: Str) -> List<Text> {
 }
 
 fn depth(snow: F64, unit: Str) -> Text {
-  if snow >= drift.noticeable { "{snow.to_fixed(1)} {unit}" } else { "-" }
+  if snow >= noticeable { "{snow.to_fixed(1)} {unit}" } else { "-" }
 }
 
 fn signed(change: F64) -> Text {
@@ -231,7 +230,7 @@ fn cliff_warnings(places: Places, ground: Terrain) -> Text {
 }
 
 test "a share is rounded, but never to none or all" {
-  cells = List.filled_by(1000, at => Drift { speed: F64(at), change: 0.0 })
-  expect [0.0, 1.0, 125.0, 999.0, 1000.0].map(limit => share(cells, cell => cell.speed < limit))
+  cells = List.filled_by(1000, at => Total { top_wind: F64(at), change: 0.0, slab: 0.0 })
+  expect [0.0, 1.0, 125.0, 999.0, 1000.0].map(limit => share(cells, cell => cell.top_wind < limit))
     == ["0%", "<1%", "13%", ">99%", "100%"]
 }

@@ -1,7 +1,7 @@
 // Checks the tables, and that of the slopes against a slow model of the ground inside an outline.
 import vectors { Vec2, vec2 }
 import ./forecast { Stability }
-import ./samples
+import ./samples { one_day }
 import ./terrain { Point }
 
 // Outlines are drawn on 4 by 4 cells, in thirds of a cell, so they often touch edges and corners,
@@ -28,7 +28,7 @@ fn drawn(corners: [Corner]) -> List<Vec2<F64>> { corners.map(((x, y)) => vec2(F6
 fn printed(
   corners: [Vec2<F64>],
   site: Site,
-  drifts: [Drift],
+  snow: [Total],
   deep_slab: DeepSlab? = none,
 ) -> List<Text> {
   ground = Terrain {
@@ -38,7 +38,7 @@ fn printed(
   }
 
   slope = places.Place { name: "Bowl", points: corners.map(corner => on_map(corner, site)) }
-  cells = grid.filled_by(4, 4, (column, row) => drifts[4 * row + column])
+  cells = grid.filled_by(4, 4, (column, row) => snow[4 * row + column])
   outlooks = slopes.assess([slope], ground, cells, 5.0, deep_slab)
   lines = if deep_slab is none {
     slope_table(outlooks)
@@ -103,14 +103,14 @@ fn modeled_share(part: F64, whole: F64) -> Text {
   }
 }
 
-fn modeled(cell_areas: [F64], drifts: [Drift]) -> List<Text> {
+fn modeled(cell_areas: [F64], snow: [Total]) -> List<Text> {
   var top = 0.0, deepest = 0.0, lost = 0.0, gained = 0.0
   for at, area in cell_areas {
     if area < noise { continue }
-    top = max(top, drifts[at].speed)
-    deepest = max(deepest, drifts[at].change)
-    if drifts[at].change <= -0.5 { lost += area }
-    if drifts[at].change >= 0.5 { gained += area }
+    top = max(top, snow[at].top_wind)
+    deepest = max(deepest, snow[at].change)
+    if snow[at].change <= -0.5 { lost += area }
+    if snow[at].change >= 0.5 { gained += area }
   }
 
   four_fifths = 0.8 * (lost + gained) - noise
@@ -135,9 +135,9 @@ fn modeled(cell_areas: [F64], drifts: [Drift]) -> List<Text> {
 }
 
 // Snow drifts and settles in one cell, and the rest are calm.
-fn only_in(cell: Int) -> List<Drift> {
+fn only_in(cell: Int) -> List<Total> {
   List.filled_by(16, at => {
-    if at == cell { Drift { speed: 9.0, change: 2.0 } } else { Drift { speed: 1.0, change: 0.0 } }
+    if at == cell { one_day(9.0, 2.0) } else { one_day(1.0, 0.0) }
   })
 }
 
@@ -153,9 +153,9 @@ test "a slope is judged by all the ground inside its outline, and no other" (
   corners = drawn(first[..] + more.filter_map(corner => corner))
   cell_areas = areas(corners)
   if cell_areas.sum() < noise { return }
-  varied = weather.map(((speed, change)) => Drift { speed: F64(speed), change: F64(change) })
-  for drifts in List.filled_by(16, cell => only_in(cell)) + [varied] {
-    expect printed(corners, site, drifts) == modeled(cell_areas, drifts)
+  varied = weather.map(((speed, change)) => one_day(F64(speed), F64(change)))
+  for snow in List.filled_by(16, cell => only_in(cell)) + [varied] {
+    expect printed(corners, site, snow) == modeled(cell_areas, snow)
   }
 }
 
@@ -170,21 +170,21 @@ test "a deep slab is weighed by the ground inside the outline, and a quarter is 
   corners = drawn(first[..] + more.filter_map(corner => corner))
   cell_areas = areas(corners)
   if cell_areas.sum() < noise { return }
-  drifts = weather.map(((speed, change, slab)) => {
-    Drift { speed: F64(speed), change: F64(change), slab: F64(slab) }
+  snow = weather.map(((speed, change, slab)) => {
+    Total { top_wind: F64(speed), change: F64(change), slab: F64(slab) }
   })
 
-  usual = modeled(cell_areas, drifts)[0]
+  usual = modeled(cell_areas, snow)[0]
   for deep in [0.5, 2.0, 2.001, 3.0, 1000.0] {
     var covered = 0.0, is_windy = false
     for at, area in cell_areas {
       if area < noise { continue }
-      if drifts[at].slab >= deep { covered += area }
-      if drifts[at].speed >= 5.0 { is_windy = true }
+      if snow[at].slab >= deep { covered += area }
+      if snow[at].top_wind >= 5.0 { is_windy = true }
     }
 
     is_loading = is_windy and covered >= 0.25 * cell_areas.sum() - noise
-    words = printed(corners, site, drifts, deep)
+    words = printed(corners, site, snow, deep)
     row = words[..words.find("Warning:") else words.size]
     expect row[0] == if is_loading { "loading" } else { usual }
     expect row[row.size - 1] == modeled_share(covered, cell_areas.sum())
@@ -195,16 +195,16 @@ test "exactly a quarter is enough, wherever the grid is, and a hair less isn't" 
   (site, east) = (each(Site.all), each(0..4))
 
   // Everything is losing, and one column of cells has a slab.
-  drifts = List.filled_by(16, at => {
-    Drift { speed: 9.0, change: -2.0, slab: if at % 4 == east { 10.0 } else { 0.0 } }
+  snow = List.filled_by(16, at => {
+    Total { top_wind: 9.0, change: -2.0, slab: if at % 4 == east { 10.0 } else { 0.0 } }
   })
 
   // A slanting band crosses all four columns. Then its edge is nicked in that column.
   band = drawn([(0, 1), (12, 4), (12, 11), (0, 8)])
-  expect printed(band, site, drifts, 10.0)[0] == "loading"
+  expect printed(band, site, snow, 10.0)[0] == "loading"
   (x, y) = (F64(3 * east), 1.0 + 0.75 * F64(east))
   nick = [vec2(x + 1.0, y + 0.25), vec2(x + 1.5, y + 0.376), vec2(x + 2.0, y + 0.5)]
-  expect printed(band[..1] + nick[..] + band[1..], site, drifts, 10.0)[0] == "scoured"
+  expect printed(band[..1] + nick[..] + band[1..], site, snow, 10.0)[0] == "scoured"
 }
 
 type Weight = Int where 0 <= it <= 3
@@ -240,7 +240,7 @@ test "a change counts from half a centimeter a day, in every column" {
     (-0.499, "unchanged 9.0 m/s 0% 0% -"),
     (-0.5, "scoured 9.0 m/s 100% 0% -"),
   ] {
-    expect printed(corners, :origin, List.filled(16, Drift { speed: 9.0, change })).join(" ") == row
+    expect printed(corners, :origin, List.filled(16, one_day(9.0, change))).join(" ") == row
   }
 }
 

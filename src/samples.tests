@@ -1,6 +1,8 @@
-// Ground for the other tests to use.
+// Ground and snow for the other tests to use.
+import ./drift { Rate }
 import ./grid
 import ./terrain { Point, Terrain }
+import ./totals { Total }
 
 // Ground with 10 m cells, whose height is a function of the meters east and north of its middle.
 pub fn shaped(columns: Size, rows: Size, height: pure fn(F64, F64) -> F64) -> Terrain {
@@ -24,4 +26,9 @@ pub fn Crags.terrain(self) -> Terrain {
     (column, row) => F64(@heights[4 * row + column]),
   )
   Terrain { corner: Point { x: 0.0, y: 0.0 }, cell_size: 10.0, heights }
+}
+
+// A cell after a day of one wind.
+pub fn one_day(speed: F64, cm_per_day: F64) -> Total {
+  totals.of_one_day(Rate { speed, cm_per_day })
 }

@@ -1,11 +1,11 @@
 // Labels each slope by what drifting does to it.
 import math
-import ./drift { DeepSlab, Drift }
 import ./footprint { Area, Part }
 import ./forecast { Speed }
 import ./grid { Grid }
 import ./places { Place }
 import ./terrain { Terrain }
+import ./totals { DeepSlab, Total }
 
 pub type Label = scoured | loading | mixed | unchanged
 
@@ -13,20 +13,20 @@ pub type Label = scoured | loading | mixed | unchanged
 fn is_most(part: i128, changing: i128) -> Bool { 5 * part >= 4 * changing }
 
 // The part of a slope that lies in one cell.
-pub data Patch { drift: Drift, area: Area }
+pub data Patch { total: Total, area: Area }
 
 // Returns the area of the patches that pass a test.
-pub fn area_where(patches: [Patch], passes: fn(Drift) -> Bool) -> i128 {
-  patches.sum(patch => if passes(patch.drift) { i128(patch.area.size) } else { 0 })
+pub fn area_where(patches: [Patch], passes: fn(Total) -> Bool) -> i128 {
+  patches.sum(patch => if passes(patch.total) { i128(patch.area.size) } else { 0 })
 }
 
 // Returns how far off that area could be.
-pub fn doubt_where(patches: [Patch], passes: fn(Drift) -> Bool) -> i128 {
-  patches.sum(patch => if passes(patch.drift) { i128(patch.area.doubt) } else { 0 })
+pub fn doubt_where(patches: [Patch], passes: fn(Total) -> Bool) -> i128 {
+  patches.sum(patch => if passes(patch.total) { i128(patch.area.doubt) } else { 0 })
 }
 
 spec fn area_under(patches: [Patch], deep: DeepSlab) -> Int {
-  patches.sum(patch => if patch.drift.slab >= deep { patch.area.size } else { 0 })
+  patches.sum(patch => if patch.total.slab >= deep { patch.area.size } else { 0 })
 }
 
 // Returns true if at least a quarter of the whole area has a deep slab.
@@ -45,11 +45,11 @@ fn carries_slab(patches: [Patch], deep: DeepSlab) -> Bool {
 }
 
 pub fn label_of(patches: [Patch], threshold: Speed, deep_slab: DeepSlab? = none) -> Label {
-  spec is_calm = every patch in patches { not (patch.drift.speed >= threshold) }
-  spec lost = patches.sum(patch => if patch.drift.change <= -0.5 { patch.area.size } else { 0 })
-  spec gained = patches.sum(patch => if patch.drift.change >= 0.5 { patch.area.size } else { 0 })
+  spec is_calm = every patch in patches { not (patch.total.top_wind >= threshold) }
+  spec lost = patches.sum(patch => if patch.total.change <= -0.5 { patch.area.size } else { 0 })
+  spec gained = patches.sum(patch => if patch.total.change >= 0.5 { patch.area.size } else { 0 })
   spec margin = patches.sum(patch => {
-    if patch.drift.change <= -0.5 or patch.drift.change >= 0.5 { patch.area.doubt } else { 0 }
+    if patch.total.change <= -0.5 or patch.total.change >= 0.5 { patch.area.doubt } else { 0 }
   })
 
   spec whole = patches.sum(patch => patch.area.size)
@@ -60,7 +60,7 @@ pub fn label_of(patches: [Patch], threshold: Speed, deep_slab: DeepSlab? = none)
   spec by_totals = not is_calm and not by_slab
 
   // A slope is unchanged when the wind nowhere reaches the threshold, however deep its slab is.
-  claim if every patch in patches { patch.drift.speed < threshold } { result == :unchanged }
+  claim if every patch in patches { patch.total.top_wind < threshold } { result == :unchanged }
   claim (result == :unchanged) == (is_calm or (by_totals and lost + gained == 0))
   claim (result == :scoured)
     == (by_totals and lost > 0 and 5 * (lost + margin) >= 4 * (lost + gained))
@@ -79,9 +79,9 @@ pub fn label_of(patches: [Patch], threshold: Speed, deep_slab: DeepSlab? = none)
 
   // A windy slope that collects snow anywhere, however small the spot, is never passed off as
   // unchanged.
-  claim if not is_calm and patches.any(patch => patch.drift.gains()) { result != :unchanged }
+  claim if not is_calm and patches.any(patch => patch.total.gains()) { result != :unchanged }
 
-  if not patches.any(patch => patch.drift.speed >= threshold) { return :unchanged }
+  if not patches.any(patch => patch.total.top_wind >= threshold) { return :unchanged }
   if deep_slab is some(deep) and carries_slab(patches, deep) { return :loading }
   losing = area_where(patches, cell => cell.loses())
   gaining = area_where(patches, cell => cell.gains())
@@ -96,50 +96,50 @@ pub fn label_of(patches: [Patch], threshold: Speed, deep_slab: DeepSlab? = none)
 pub data SlopeOutlook { name: Text, label: Label, patches: List<Patch> } where patches.size > 0
 
 pub fn SlopeOutlook.top_wind(self) -> F64 {
-  claim any patch in @patches { identical(patch.drift.speed, result) }
-  claim every patch in @patches { not (patch.drift.speed > result) }
+  claim any patch in @patches { identical(patch.total.top_wind, result) }
+  claim every patch in @patches { not (patch.total.top_wind > result) }
 
-  @patches.map(patch => patch.drift.speed).max() else panic("a slope has a cell")
+  @patches.map(patch => patch.total.top_wind).max() else panic("a slope has a cell")
 }
 
 // Returns the greatest change, which isn't a gain if none of the slope is gaining.
 pub fn SlopeOutlook.deepest_gain(self) -> F64 {
-  claim any patch in @patches { identical(patch.drift.change, result) }
-  claim every patch in @patches { not (patch.drift.change > result) }
+  claim any patch in @patches { identical(patch.total.change, result) }
+  claim every patch in @patches { not (patch.total.change > result) }
 
-  @patches.map(patch => patch.drift.change).max() else panic("a slope has a cell")
+  @patches.map(patch => patch.total.change).max() else panic("a slope has a cell")
 }
 
 pub fn SlopeOutlook.deepest_slab(self) -> F64 {
-  @patches.map(patch => patch.drift.slab).max() else panic("a slope has a cell")
+  @patches.map(patch => patch.total.slab).max() else panic("a slope has a cell")
 }
 
 // Returns the mean of the changes, in which each cell counts by how much of the slope lies in it.
 pub fn SlopeOutlook.mean_change(self) -> F64 {
-  math.sum_of(@patches, patch => patch.drift.change * F64(patch.area.size))
+  math.sum_of(@patches, patch => patch.total.change * F64(patch.area.size))
     / math.sum_of(@patches, patch => F64(patch.area.size))
 }
 
-// There's a patch for each part of a footprint, with that part's area and its own cell's drift.
-pub spec fn are_read_from(patches: [Patch], parts: [Part], drifts: Grid<Drift>) -> Bool {
+// There's a patch for each part of a footprint, with that part's area and its own cell's total.
+pub spec fn are_read_from(patches: [Patch], parts: [Part], totals: Grid<Total>) -> Bool {
   patches.size == parts.size and every at, part in parts {
-    drifts.has(part.cell.column, part.cell.row)
-      and identical(patches[at].drift, drifts.at(part.cell.column, part.cell.row))
+    totals.has(part.cell.column, part.cell.row)
+      and identical(patches[at].total, totals.at(part.cell.column, part.cell.row))
       and patches[at].area == part.area
   }
 }
 
-fn patches_of(parts: [Part], drifts: Grid<Drift>) -> List<Patch> {
-  claim are_read_from(result, parts, drifts)
+fn patches_of(parts: [Part], totals: Grid<Total>) -> List<Patch> {
+  claim are_read_from(result, parts, totals)
 
-  parts.map(part => Patch { drift: drifts.at(part.cell.column, part.cell.row), area: part.area })
+  parts.map(part => Patch { total: totals.at(part.cell.column, part.cell.row), area: part.area })
 }
 
 // Returns one outlook for each slope, in order.
 pub fn assess(
   slopes: [Place],
   ground: Terrain,
-  drifts: Grid<Drift>,
+  totals: Grid<Total>,
   threshold: Speed,
   deep_slab: DeepSlab? = none,
 ) -> List<SlopeOutlook> {
@@ -150,25 +150,25 @@ pub fn assess(
   }
 
   claim every at, outlook in result {
-    are_read_from(outlook.patches, footprint.of(slopes[at], ground), drifts)
+    are_read_from(outlook.patches, footprint.of(slopes[at], ground), totals)
   }
 
   slopes.map(slope => {
-    patches = patches_of(footprint.of(slope, ground), drifts)
+    patches = patches_of(footprint.of(slope, ground), totals)
     SlopeOutlook { name: slope.name, label: label_of(patches, threshold, deep_slab), patches }
   })
 }
 
 // Returns true if snow blows in from elsewhere and settles, though the label doesn't say so.
 pub fn SlopeOutlook.collects_in_shelter(self) -> Bool {
-  @label == :unchanged and @patches.any(patch => patch.drift.gains())
+  @label == :unchanged and @patches.any(patch => patch.total.gains())
 }
 
 // A slope's top wind and deepest gain are at least those of any area whose cells it has.
 pub proof fn covers_its_parts(
   slopes: [Place],
   ground: Terrain,
-  drifts: Grid<Drift>,
+  totals: Grid<Total>,
   threshold: Speed,
   deep_slab: DeepSlab?,
   outer: Size,
@@ -176,7 +176,7 @@ pub proof fn covers_its_parts(
 ) {
   require outer < slopes.size, inner < slopes.size
 
-  claim if assess(slopes, ground, drifts, threshold, deep_slab) returns outlooks {
+  claim if assess(slopes, ground, totals, threshold, deep_slab) returns outlooks {
     if footprint.of(slopes[outer], ground) returns whole
         and footprint.of(slopes[inner], ground) returns within {
       if every part in within {
@@ -193,12 +193,12 @@ pub proof fn covers_its_parts(
 pub proof fn keeps_the_numbers(
   slopes: [Place],
   ground: Terrain,
-  drifts: Grid<Drift>,
+  totals: Grid<Total>,
   threshold: Speed,
   deep: DeepSlab,
 ) {
-  claim if assess(slopes, ground, drifts, threshold, none) returns plain
-      and assess(slopes, ground, drifts, threshold, deep) returns outlooks {
+  claim if assess(slopes, ground, totals, threshold, none) returns plain
+      and assess(slopes, ground, totals, threshold, deep) returns outlooks {
     outlooks.size == plain.size and every at, outlook in outlooks {
       outlook.name == plain[at].name and identical(outlook.patches, plain[at].patches)
     }

@@ -1,5 +1,7 @@
+import ./samples { one_day }
+
 fn windy(changes: [F64]) -> List<Patch> {
-  changes.map(change => Patch { drift: Drift { speed: 9.0, change }, area: footprint.whole })
+  changes.map(change => Patch { total: one_day(9.0, change), area: footprint.whole })
 }
 
 test "a slope is named for four fifths of its changes" {
@@ -20,7 +22,7 @@ test "a wind that's exactly at the threshold reaches it" {
 // Each patch is a change and a slab.
 fn after_storm(cells: [(F64, F64)]) -> List<Patch> {
   cells.map(((change, slab)) => {
-    Patch { drift: Drift { speed: 9.0, change, slab }, area: footprint.whole }
+    Patch { total: Total { top_wind: 9.0, change, slab }, area: footprint.whole }
   })
 }
 

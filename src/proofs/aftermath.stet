@@ -29,7 +29,7 @@ spec fn has_top_winds(
 
   every row in 0..sums.rows {
     every column in 0..sums.columns {
-      top = sums.at(column, row).drift.speed
+      top = sums.at(column, row).top_wind
       not top.is_nan()
         and (top >= threshold) == has_reached(storm, count, ground, threshold, column, row)
     }
@@ -39,7 +39,7 @@ spec fn has_top_winds(
 proof fn keeps_top_winds(
   before: Grid<Total>,
   winds: Winds,
-  daily: Grid<Drift>,
+  rates: Grid<Rate>,
   sums: Grid<Total>,
   storm: Storm,
   now: Size,
@@ -47,9 +47,9 @@ proof fn keeps_top_winds(
   threshold: Speed,
 ) {
   require now < storm.periods.size and has_top_winds(before, storm, now, ground, threshold)
-  require totals.has_top_winds_of(sums, before, daily)
+  require totals.has_top_winds_of(sums, before, rates)
   require wind.are_from(winds, ground, storm.periods[now].forecast)
-  require drift.has_speeds_of(daily, winds, storm.periods[now].forecast.speed)
+  require drift.has_speeds_of(rates, winds, storm.periods[now].forecast.speed)
 
   claim has_top_winds(sums, storm, now + 1, ground, threshold)
 }
@@ -58,22 +58,19 @@ proof fn follows_the_winds(
   outlook: SlopeOutlook,
   parts: [Part],
   sums: Grid<Total>,
-  drifts: Grid<Drift>,
   storm: Storm,
   ground: Terrain,
   threshold: Speed,
   deep_slab: DeepSlab?,
 ) {
   require has_top_winds(sums, storm, storm.periods.size, ground, threshold)
-  require drifts.columns == sums.columns and drifts.rows == sums.rows
-  require every at, total in sums.cells { identical(drifts.cells[at], total.drift) }
-  require slopes.are_read_from(outlook.patches, parts, drifts)
+  require slopes.are_read_from(outlook.patches, parts, sums)
   require outlook.label == slopes.label_of(outlook.patches, threshold, deep_slab)
 
   claim is_true_to(outlook, parts, storm, ground, threshold)
 
   prove every at, part in parts {
-    (outlook.patches[at].drift.speed >= threshold)
+    (outlook.patches[at].total.top_wind >= threshold)
       == has_reached(storm, storm.periods.size, ground, threshold, part.cell.column, part.cell.row)
   }
 }

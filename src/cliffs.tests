@@ -123,7 +123,7 @@ test "every place near a cliff gets exactly one warning, and no other place does
   wind = Forecast { speed: 10.0, from: 250.0, stability: :neutral }
   winds = storm.parse("2027-01-09 06:00 10 250\n2027-01-09 12:00 end", :neutral)
   for output in [
-    report.write(ground, named, wind, 5.0, none),
+    report.write_wind(ground, named, wind, 5.0, none),
     report.write_storm(ground, named, winds, 5.0, none),
   ] {
     expect output.count("cliff") == expected.count("cliff")

@@ -13,7 +13,7 @@ import ./terrain { Terrain }
 import ./totals { DeepSlab }
 
 // No report comes from a grid with a step that gives away a missing height.
-claim before report.write(ground, _, _, _, _) { terrain.has_no_sheer_step(ground) }
+claim before report.write_wind(ground, _, _, _, _) { terrain.has_no_sheer_step(ground) }
 claim before report.write_storm(ground, _, _, _, _, _) { terrain.has_no_sheer_step(ground) }
 
 // Shows how a forecast wind, or a whole storm, flows over a ski mountain.
@@ -86,7 +86,7 @@ fn run(options: Options) {
       winds = read_storm(file, options.stability)
       report.write_storm(ground, named, winds, options.threshold, map_width, options.slab)
     } else {
-      report.write(ground, named, options.forecast(), options.threshold, map_width)
+      report.write_wind(ground, named, options.forecast(), options.threshold, map_width)
     }
   } catch SolveError(e) {
     fail refused(options.grid, e.text())

@@ -1,9 +1,7 @@
 // Puts the forecaster's report together.
 import unicode
-import ./aftermath
 import ./canvas { Width }
 import ./cliffs
-import ./findings
 import ./forecast { Forecast, Speed }
 import ./grid { Grid }
 import ./holds { Hold, LiftInStorm }
@@ -12,18 +10,20 @@ import ./maps
 import ./places { Limit, Places }
 import ./slopes { Patch, SlopeOutlook }
 import ./storm { Storm, time_text }
+import ./storm_findings
 import ./terrain { Terrain }
 import ./totals { DeepSlab, Total, noticeable }
 import ./wind
+import ./wind_findings
 
-pub fn write(
+pub fn write_wind(
   ground: Terrain,
   places: Places,
   forecast: Forecast,
   threshold: Speed,
   map_width: Width?,
 ) -> Text {
-  found = findings.of(ground, places, forecast, threshold)
+  found = wind_findings.of(ground, places, forecast, threshold)
   (winds, totals) = (found.winds, found.totals)
   air = forecast.stability.name.replace("_", " ")
   heading = "Forecast  {forecast.speed} m/s from {forecast.from}°, in {air} air"
@@ -54,7 +54,7 @@ pub fn write_storm(
   map_width: Width?,
   deep_slab: DeepSlab? = none,
 ) -> Text {
-  found = aftermath.of(ground, places, storm, threshold, deep_slab)
+  found = storm_findings.of(ground, places, storm, threshold, deep_slab)
   heading = "Storm     {time_text(storm.start())} to {time_text(storm.end())}"
   var sections: List<Text> = [summary(heading, ground, found.totals, found.weakest_wind, threshold)]
   if map_width is some(width) {

@@ -267,7 +267,8 @@ test "level ground drifts just if the forecast reaches the threshold, to any dec
   regional = Forecast { speed, from: F64(from) * 1.4, stability }
   for limit in max(units - 1, 0)..=units + 1 {
     threshold = "{limit}e-{decimals}".to_float() else panic("it's a number")
-    output = write(samples.shaped(3, 2, (_, _) => 2000.0), Places {}, regional, threshold, none)
+    output =
+      write_wind(samples.shaped(3, 2, (_, _) => 2000.0), Places {}, regional, threshold, none)
     expect output.contains(if units >= limit { "on 100% of" } else { "on 0% of" })
   }
 }
@@ -323,7 +324,8 @@ test "giving a whole outline twice or more changes nothing in the report" (
   pasted = places.parse("slope Bowl: {lists.join(" ")}", ground)
 
   regional = Forecast { speed: 12.0, from: 250.0, stability: :neutral }
-  expect write(ground, pasted, regional, 5.0, 24) == write(ground, once, regional, 5.0, 24)
+  expect write_wind(ground, pasted, regional, 5.0, 24)
+    == write_wind(ground, once, regional, 5.0, 24)
   winds = storm.parse("2027-01-09 06:00 12 250\n2027-01-10 06:00 end", :neutral)
   expect write_storm(ground, pasted, winds, 5.0, 24, 2.0)
     == write_storm(ground, once, winds, 5.0, 24, 2.0)

@@ -1,5 +1,6 @@
-// Everything that a report says, before it's put into words. The claims here join each label and
-// crosswind to the wind that was solved for this ground and this forecast.
+// Everything that one wind's report says, before it's put into words. storm_findings.stet does the
+// same for a storm. The claims here join each label and crosswind to the wind that was solved for
+// this ground and this forecast.
 import ./drift { Rate }
 import ./footprint { Part }
 import ./forecast { Forecast, Speed }
@@ -11,7 +12,7 @@ import ./terrain { Terrain }
 import ./totals { Total }
 import ./wind { Winds }
 
-pub data Findings {
+pub data WindFindings {
   winds: Winds,
   weakest_wind: F64,
   totals: Grid<Total>,  // after one day
@@ -67,7 +68,7 @@ proof fn follows_the_wind(
   claim is_true_to(outlook, parts, winds, forecast, threshold)
 }
 
-pub fn of(ground: Terrain, places: Places, forecast: Forecast, threshold: Speed) -> Findings {
+pub fn of(ground: Terrain, places: Places, forecast: Forecast, threshold: Speed) -> WindFindings {
   claim if succeeds { identical(result.winds, wind.near_ground(ground, forecast)) }
   claim if succeeds {
     identical(
@@ -112,7 +113,7 @@ pub fn of(ground: Terrain, places: Places, forecast: Forecast, threshold: Speed)
   }
 
   crosswinds = places.lifts.map(lift => lifts.assess(lift, ground, winds))
-  Findings {
+  WindFindings {
     winds,
     weakest_wind: drift.weakest_wind(rates),
     totals: daily,

@@ -1,5 +1,5 @@
 // Why a storm's labels follow the winds that its periods give alone.
-part of aftermath
+part of storm_findings
 
 // One of the storm's first `count` periods reaches the threshold over this cell.
 spec fn has_reached(

@@ -1,9 +1,9 @@
 // Holds drawn storms to what their lines give, when each is run alone and added up by hand.
-import ./findings
 import ./forecast { Forecast, Stability }
 import ./report
 import ./samples
 import ./storm { time_text }
+import ./wind_findings
 
 fn ground() -> Terrain {
   samples.shaped(4, 2, (x, y) => 20.0 * (-(x * x + 2.0 * x * y + 3.0 * y * y) / 300.0).exp())
@@ -59,14 +59,15 @@ test "a lift's row and its holds come from the periods that give them alone" (
   lines: Lines,
   limiting: u8,
 ) {
-  alone =
-    lines.map(line => chair_rows(report.write(ground(), resort(), line.forecast(), 5.0, none))[0])
+  alone = lines.map(
+    line => chair_rows(report.write_wind(ground(), resort(), line.forecast(), 5.0, none))[0]
+  )
   printed = alone.map(each => each.cut(' ').0.to_float() else panic("a row starts with a speed"))
 
   // The limit is one of the crosswinds, so there's always a tie.
   limit = max(printed[Int(limiting) % lines.size], 0.1).to_fixed(1)
   is_held = lines.map(line => {
-    report.write(ground(), resort(limit), line.forecast(), 5.0, none).ends_with("yes\n")
+    report.write_wind(ground(), resort(limit), line.forecast(), 5.0, none).ends_with("yes\n")
   })
 
   var worst = 0, stops = List<Text>()
@@ -89,7 +90,7 @@ fn is_near(a: F64, b: F64) -> Bool { (a - b).abs() <= 1e-9 }
 
 test "a slope has the sum of what each period gives alone" (lines: Lines, is_old_snow: Bool) {
   threshold: Speed = if is_old_snow { 10.0 } else { 5.0 }
-  alone = lines.map(line => findings.of(ground(), resort(), line.forecast(), threshold))
+  alone = lines.map(line => wind_findings.of(ground(), resort(), line.forecast(), threshold))
   found = of(ground(), resort(), storm_of(lines), threshold)
   expect found.weakest_wind
     == alone.flat_map(run => run.totals.cells.map(cell => cell.top_wind)).min()

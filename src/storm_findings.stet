@@ -1,5 +1,6 @@
-// Everything that a storm's report says, before it's put into words.
-part proofs/aftermath
+// Everything that a storm's report says, before it's put into words. wind_findings.stet does the
+// same for one wind.
+part proofs/storm_findings
 
 import ./drift { Rate }
 import ./footprint { Part }
@@ -16,7 +17,7 @@ import ./terrain { Terrain }
 import ./totals { DeepSlab, Total }
 import ./wind { Winds }
 
-pub data Aftermath {
+pub data StormFindings {
   totals: Grid<Total>,
   weakest_wind: F64,
   slopes: List<SlopeOutlook>,
@@ -71,7 +72,7 @@ pub fn of(
   storm: Storm,
   threshold: Speed,
   deep_slab: DeepSlab? = none,
-) -> Aftermath {
+) -> StormFindings {
   claim if succeeds {
     result.slopes.size == places.slopes.size and result.lifts.size == places.lifts.size
   }
@@ -180,7 +181,7 @@ pub fn of(
     )
   }
 
-  Aftermath {
+  StormFindings {
     totals: sums,
     weakest_wind,
     slopes: outlooks,

@@ -4,12 +4,12 @@ part proofs/storm_findings
 
 import ./drift { Rate }
 import ./footprint { Part }
-import ./forecast { Forecast, Speed }
+import ./forecast { Speed }
 import ./grid { Grid }
 import ./holds { LiftInStorm }
 import ./lifts { LiftOutlook }
 import ./patterns { Patterns }
-import ./places { Places }
+import ./places { Place, Places }
 import ./slopes { SlopeOutlook }
 import ./solver
 import ./storm { Period, Storm }
@@ -29,9 +29,8 @@ pub data StormFindings {
 spec fn reaches(period: Period, ground: Terrain, threshold: Speed, column: Int, row: Int) -> Bool {
   opaque
 
-  Forecast { speed, from, stability } = period.forecast
-  wind.pattern(ground, from, stability) returns unit
-    and drift.speed_at(wind.at_speed(unit, speed), speed, column, row) >= threshold
+  wind.alone(ground, period.forecast) returns winds
+    and drift.speed_at(winds, period.forecast.speed, column, row) >= threshold
 }
 
 // A slope with these parts is unchanged when the wind nowhere on it reaches the threshold, in any
@@ -94,13 +93,11 @@ pub fn of(
   claim if succeeds {
     every at, lift in places.lifts {
       holds.are_apart(result.lifts[at].holds, storm) and every period in storm.periods {
-        Forecast { speed, from, stability } = period.forecast
-        unit = wind.pattern(ground, from, stability)
-        alone = lifts.assess(lift, ground, wind.at_speed(unit, speed))
+        outlook = lifts.assess(lift, ground, wind.alone(ground, period.forecast))
         every moment: Moment {
           if period.covers(moment) {
             holds.is_held_at(result.lifts[at].holds, moment)
-              == (places.limits.get(at) is some(limit) and alone.strongest.puts_on_hold(limit))
+              == (places.limits.get(at) is some(limit) and outlook.strongest.puts_on_hold(limit))
           }
         }
       }
@@ -111,10 +108,8 @@ pub fn of(
   claim if succeeds {
     every at, lift in places.lifts {
       every period in storm.periods {
-        Forecast { speed, from, stability } = period.forecast
-        unit = wind.pattern(ground, from, stability)
-        alone = lifts.assess(lift, ground, wind.at_speed(unit, speed))
-        alone.strongest.as_printed() <= result.lifts[at].worst.strongest.as_printed()
+        outlook = lifts.assess(lift, ground, wind.alone(ground, period.forecast))
+        outlook.strongest.as_printed() <= result.lifts[at].worst.strongest.as_printed()
       }
     }
   }
@@ -123,37 +118,49 @@ pub fn of(
   // solved at most once for its winds, and once for its calms.
   claim if is_steady(storm) { solver.solve.calls.size <= 8 }
 
-  // A period's grids are dropped once they're added, so a longer storm needs no more of them.
-  var sums = ground.heights.map(_ => totals.before_storm)
-  var weakest_wind = F64.infinity()
-  var crosswinds = List<List<LiftOutlook>>()  // by period, and then by lift
-  var peak_winds: Winds? = none
-  var solved = Patterns()
+  Gathered { sums, weakest_wind, crosswinds, peak_winds } =
+    take gather(ground, places.lifts, storm, threshold)
+  outlooks = slopes.assess(places.slopes, ground, sums, threshold, deep_slab)
+  proof all_follow_the_winds(outlooks, places.slopes, sums, storm, ground, threshold, deep_slab)
+  StormFindings {
+    totals: sums,
+    weakest_wind,
+    slopes: outlooks,
+    lifts: List.filled_by(places.lifts.size, at => {
+      holds.assess(storm, crosswinds.map(each => each[at]), places.limits.get(at))
+    }),
+    peak_winds,
+  }
+}
+
+// All that's kept of a storm's periods. Their own grids are dropped once they're added, so a longer
+// storm needs no more of them.
+data Gathered {
+  sums: Grid<Total>,
+  weakest_wind: F64,
+  crosswinds: List<List<LiftOutlook>>,  // by period, and then by lift
+  peak_winds: Winds,
+}
+
+// Runs each period's wind in turn. proofs/storm_findings.stet has the terms that the claims use.
+fn gather(ground: Terrain, lift_lines: [Place], storm: Storm, threshold: Speed) -> Gathered {
+  claim if succeeds {
+    has_top_winds(result.sums, storm, storm.periods.size, ground, threshold)
+  }
+
+  claim if succeeds {
+    has_crosswinds(result.crosswinds, storm, storm.periods.size, ground, lift_lines)
+  }
+
+  claim if is_steady(storm) { solver.solve.calls.size <= 8 }
+
+  var sums = ground.heights.map(_ => totals.before_storm), weakest_wind = F64.infinity()
+  var crosswinds = List<List<LiftOutlook>>(), peak_winds: Winds? = none, solved = Patterns()
   peak = storm.peak()
   for now, period in storm.periods {
-    invariant sums.columns == ground.heights.columns and sums.rows == ground.heights.rows
-    invariant crosswinds.size == now
-    invariant solved.are_over(ground)
-    invariant if is_steady(storm) {
-      solver.solve.calls.size == solved.kept.size and every slot, pattern in solved.kept {
-        every each in storm.periods {
-          if (each.forecast.speed == 0.0) == slot.is_calm {
-            identical(each.forecast.from, pattern.from)
-          }
-        }
-      }
-    }
-
-    invariant every done, outlooks in crosswinds {
-      forecast = storm.periods[done].forecast
-      wind.pattern(ground, forecast.from, forecast.stability) returns unit
-        and outlooks.size == places.lifts.size
-        and every at, lift in places.lifts {
-          identical(outlooks[at], lifts.assess(lift, ground, wind.at_speed(unit, forecast.speed)))
-        }
-    }
-
     invariant has_top_winds(sums, storm, now, ground, threshold)
+    invariant has_crosswinds(crosswinds, storm, now, ground, lift_lines)
+    invariant solved.are_over(ground) and solves_each_once(solved, storm)
 
     proof patterns.are_few(solved)
     winds = solved.near_ground(ground, period.forecast)
@@ -162,32 +169,14 @@ pub fn of(
     sums = totals.after(sums, rates, period.days())
     proof keeps_top_winds(before, winds, rates, sums, storm, now, ground, threshold)
     weakest_wind = min(weakest_wind, drift.weakest_wind(rates))
-    crosswinds.push(places.lifts.map(lift => lifts.assess(lift, ground, winds)))
+    crosswinds.push(lift_lines.map(lift => lifts.assess(lift, ground, winds)))
     if period.start == peak.start { peak_winds = winds }
   }
 
-  outlooks = slopes.assess(places.slopes, ground, sums, threshold, deep_slab)
-  prove every at, slope in places.slopes {
-    is_true_to(outlooks[at], footprint.of(slope, ground), storm, ground, threshold)
-  } by {
-    follows_the_winds(
-      outlooks[at],
-      footprint.of(slope, ground),
-      sums,
-      storm,
-      ground,
-      threshold,
-      deep_slab,
-    )
-  }
-
-  StormFindings {
-    totals: sums,
+  Gathered {
+    sums,
     weakest_wind,
-    slopes: outlooks,
-    lifts: List.filled_by(places.lifts.size, at => {
-      holds.assess(storm, crosswinds.map(each => each[at]), places.limits.get(at))
-    }),
+    crosswinds,
     peak_winds: peak_winds else panic("the peak is one of the periods"),
   }
 }

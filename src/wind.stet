@@ -4,7 +4,7 @@ import ./equations
 import ./forecast { Bearing, Forecast, Speed, Stability }
 import ./grid { Grid }
 import ./mesh { Mesh }
-import ./solver { Solution }
+import ./solver { Solution, SolveError }
 import ./terrain { Terrain }
 
 // In meters above the ground. Forecasts are given for this height, and chairs hang at about it.
@@ -14,10 +14,13 @@ pub const reading_height = 10.0
 // sky.
 pub type Winds = Grid<Vec3<F64>>
 
-// These are the winds that a forecast gives alone: its pattern, at its speed.
+// The winds that a forecast gives alone: its pattern, at its speed.
+pub spec fn alone(terrain: Terrain, forecast: Forecast) -> Winds fails SolveError {
+  at_speed(pattern(terrain, forecast.from, forecast.stability), forecast.speed)
+}
+
 pub spec fn are_from(winds: Winds, terrain: Terrain, forecast: Forecast) -> Bool {
-  pattern(terrain, forecast.from, forecast.stability) returns unit
-    and identical(winds, at_speed(unit, forecast.speed))
+  alone(terrain, forecast) returns own and identical(winds, own)
 }
 
 pub fn near_ground(terrain: Terrain, forecast: Forecast) -> Winds {

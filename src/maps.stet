@@ -119,7 +119,7 @@ fn title(subject: Str, start: Moment?) -> Text {
   if start is some(moment) { "{subject} at {storm.time_text(moment)}" } else { subject }
 }
 
-pub fn speeds(winds: Winds, width: Width, start: Moment? = none) -> Text {
+pub fn speeds(winds: Winds, width: Width, start: Moment?) -> Text {
   (map, key) = shaded(winds.map(each => each.length()), width, "m/s")
   "{title("Wind speed", start)}\n{map.text()}{key}"
 }
@@ -127,7 +127,7 @@ pub fn speeds(winds: Winds, width: Width, start: Moment? = none) -> Text {
 // Each entry of the direction map is this many characters wide.
 const entry_width = 6
 
-pub fn directions(winds: Winds, width: Width, start: Moment? = none) -> Text {
+pub fn directions(winds: Winds, width: Width, start: Moment?) -> Text {
   (columns, rows) = canvas.size_for(winds.columns, winds.rows, width)
   size = (max(columns / entry_width, 1), rows)
   entries = canvas.patches(winds, size).map(patch => direction(patch))
@@ -153,7 +153,7 @@ pub fn drifting(
   ground: Terrain,
   places: Places,
   width: Width,
-  unit: Str = "cm/day",
+  unit: Str,
 ) -> Text {
   patches = canvas.patches(
     totals.map(cell => cell.change),

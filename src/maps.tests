@@ -78,7 +78,7 @@ test "every key is whole and on its own ground, or else is named below the map" 
   named = places.parse(lines.join("\n"), ground)
   calm = ground.heights.map(_ => one_day(0.0, 0.0))
   (across, down) = canvas.size_for(columns, rows, width)
-  for map in [heights(ground, named, width), drifting(calm, ground, named, width)] {
+  for map in [heights(ground, named, width), drifting(calm, ground, named, width, "cm/day")] {
     shown = keys_on(map)
     left_off = (map.cut_text("No room for").1 else "").cut('.').0.replace(",", "")
     expect (shown.map(key => key.0) + left_off.words().map(word => "{word}")).sorted()
@@ -96,7 +96,7 @@ test "every key is whole and on its own ground, or else is named below the map" 
 
 test "rounding errors in an even wind don't show" {
   winds = grid.filled_by(10, 2, (column, _) => vec3(8.0 + 1e-9 * F64(column - 5), 0.0, 0.0))
-  expect speeds(winds, 10).lines()[2..] == ["│          │", "└──────────┘", "[ ] 8+ m/s"]
+  expect speeds(winds, 10, none).lines()[2..] == ["│          │", "└──────────┘", "[ ] 8+ m/s"]
 }
 
 test "every value has a shade" (values: List<i16>, extra: i16) {
@@ -121,6 +121,6 @@ test "an arrow flies with the wind, beside the bearing that it comes from" {
 test "drifts are marked by their depth" {
   changes = [-9.0, -5.0, -4.9, -0.5, -0.4, 0.4, 0.5, 4.9, 5.0, 9.0]
   cells = grid.filled_by(10, 1, (column, _) => one_day(9.0, changes[column]))
-  expect drifting(cells, samples.shaped(10, 1, (_, _) => 0.0), Places {}, 10).lines()[2]
+  expect drifting(cells, samples.shaped(10, 1, (_, _) => 0.0), Places {}, 10, "cm/day").lines()[2]
     == "│==--  ░░██│"
 }

@@ -1,5 +1,5 @@
 // Puts the forecaster's report together.
-import unicode
+import unicode { Align }
 import ./canvas { Width }
 import ./cliffs
 import ./forecast { Forecast, Speed }
@@ -13,8 +13,23 @@ import ./storm { Storm, time_text }
 import ./storm_findings
 import ./terrain { Terrain }
 import ./totals { DeepSlab, Total, noticeable }
-import ./wind
+import ./wind { Winds }
 import ./wind_findings
+
+// One wind's report and a storm's have the same sections. This is what goes in them.
+data Contents {
+  heading: Text,
+  weakest_wind: F64,
+  totals: Grid<Total>,
+  snow_unit: Text,
+  mapped_winds: Winds,
+  mapped_start: Moment?,  // of the storm's period that has those winds
+  slopes: List<SlopeOutlook>,
+  more_slope_columns: List<Column>,
+  lifts: List<LiftOutlook>,
+  more_lift_columns: List<Column>,
+  on_hold: List<List<Text>>,  // each lift's answers, which only print if it has a limit
+}
 
 pub fn write_wind(
   ground: Terrain,
@@ -24,26 +39,24 @@ pub fn write_wind(
   map_width: Width?,
 ) -> Text {
   found = wind_findings.of(ground, places, forecast, threshold)
-  (winds, totals) = (found.winds, found.totals)
   air = forecast.stability.name.replace("_", " ")
-  heading = "Forecast  {forecast.speed} m/s from {forecast.from}°, in {air} air"
-  var sections: List<Text> = [summary(heading, ground, totals, found.weakest_wind, threshold)]
-  if map_width is some(width) {
-    sections.push(maps.heights(ground, places, width))
-    sections.push(maps.speeds(winds, width))
-    sections.push(maps.directions(winds, width))
-    sections.push(maps.drifting(totals, ground, places, width))
+  on_hold =
+    List.filled_by(found.lifts.size, at => yes_or_no(found.lifts[at], places.limits.get(at)))
+  contents = Contents {
+    heading: "Forecast  {forecast.speed} m/s from {forecast.from}°, in {air} air",
+    weakest_wind: found.weakest_wind,
+    totals: found.totals,
+    snow_unit: "cm/day",
+    mapped_winds: found.winds,
+    mapped_start: none,
+    slopes: found.slopes,
+    more_slope_columns: [],
+    lifts: found.lifts,
+    more_lift_columns: [],
+    on_hold,
   }
 
-  if found.slopes.size > 0 { sections.push(slope_table(found.slopes)) }
-  if found.lifts.size > 0 { sections.push(lift_table(found.lifts)) }
-  if places.limits.size > 0 {
-    sections.push(hold_table(places, (at, limit) => {
-      [if found.lifts[at].strongest.puts_on_hold(limit) { "yes" } else { "no" }]
-    }))
-  }
-
-  sections.join("\n") + cliff_warnings(places, ground)
+  assemble(contents, ground, places, threshold, map_width)
 }
 
 pub fn write_storm(
@@ -55,36 +68,60 @@ pub fn write_storm(
   deep_slab: DeepSlab? = none,
 ) -> Text {
   found = storm_findings.of(ground, places, storm, threshold, deep_slab)
-  heading = "Storm     {time_text(storm.start())} to {time_text(storm.end())}"
-  var sections: List<Text> = [summary(heading, ground, found.totals, found.weakest_wind, threshold)]
-  if map_width is some(width) {
-    sections.push(maps.heights(ground, places, width))
-    sections.push(maps.speeds(found.peak_winds, width, storm.peak().start))
-    sections.push(maps.directions(found.peak_winds, width, storm.peak().start))
-    sections.push(maps.drifting(found.totals, ground, places, width, "cm"))
+  more_slope_columns = storm_slope_columns(found.slopes, deep_slab)
+  contents = Contents {
+    heading: "Storm     {time_text(storm.start())} to {time_text(storm.end())}",
+    weakest_wind: found.weakest_wind,
+    totals: found.totals,
+    snow_unit: "cm",
+    mapped_winds: found.peak_winds,
+    mapped_start: storm.peak().start,
+    slopes: found.slopes,
+    more_slope_columns,
+    lifts: found.lifts.map(lift => lift.worst),
+    more_lift_columns: [Column("When", :left, found.lifts.map(lift => worst_time(lift)))],
+    on_hold: found.lifts.map(lift => hold_times(lift.holds)),
   }
 
-  if found.slopes.size > 0 { sections.push(storm_slope_table(found.slopes, deep_slab)) }
-  if found.lifts.size > 0 { sections.push(storm_lift_table(found.lifts)) }
-  if places.limits.size > 0 {
-    sections.push(hold_table(places, (at, _) => hold_times(found.lifts[at].holds)))
-  }
-
-  sections.join("\n") + cliff_warnings(places, ground)
+  assemble(contents, ground, places, threshold, map_width)
 }
 
-fn summary(
-  heading: Str,
+fn assemble(
+  contents: Contents,
   ground: Terrain,
-  totals: Grid<Total>,
-  weakest: F64,
+  places: Places,
   threshold: Speed,
+  map_width: Width?,
 ) -> Text {
+  var sections: List<Text> = [summary(contents, ground, threshold)]
+  if map_width is some(width) {
+    sections.push(maps.heights(ground, places, width))
+    sections.push(maps.speeds(contents.mapped_winds, width, contents.mapped_start))
+    sections.push(maps.directions(contents.mapped_winds, width, contents.mapped_start))
+    sections.push(maps.drifting(contents.totals, ground, places, width, contents.snow_unit))
+  }
+
+  if places.slopes.size > 0 {
+    sections.push(slope_table(contents.slopes, contents.snow_unit, contents.more_slope_columns))
+  }
+
+  if places.lifts.size > 0 {
+    sections.push(lift_table(contents.lifts, contents.more_lift_columns))
+  }
+
+  if places.limits.size > 0 { sections.push(hold_table(places, contents.on_hold)) }
+  warnings = cliff_warnings(places, ground)
+  if warnings.size > 0 { sections.push(warnings.join("")) }
+  sections.join("\n")
+}
+
+fn summary(contents: Contents, ground: Terrain, threshold: Speed) -> Text {
+  Contents { heading, weakest_wind, totals, .. } = contents
   strongest = totals.cells.map(cell => cell.top_wind).max() else panic("a grid has a cell")
   """
     {heading}
     Ground    {totals.columns} by {totals.rows} cells of {ground.cell_size} m, from {ground.lowest().round_to(0)} to {ground.highest().round_to(0)} m high
-    Wind      {weakest.to_fixed(1)} to {strongest.to_fixed(1)} m/s, at {wind.reading_height} m above the ground
+    Wind      {weakest_wind.to_fixed(1)} to {strongest.to_fixed(1)} m/s, at {wind.reading_height} m above the ground
     Drifting  on {share(totals.cells, cell => cell.top_wind >= threshold)} of the ground, where the wind reaches {threshold} m/s
 
     """
@@ -112,42 +149,56 @@ fn area_share(patches: [Patch], passes: fn(Total) -> Bool) -> Text {
   )
 }
 
-const slope_headings: List<Text> = [
-  "Slope", "Label", "Top wind", "Losing", "Gaining", "Deepest gain",
-]
+// What the tables and the cliffs' warnings call the place at this position in its list.
+fn slope_title(at: Int, name: Str) -> Text { "{maps.slope_key(at)} {name}" }
+fn lift_title(at: Int, name: Str) -> Text { "{maps.lift_key(at)} {name}" }
 
-fn slope_table(outlooks: [SlopeOutlook]) -> Text {
-  var rows: List<List<Text>> = [slope_headings]
-  for at, outlook in outlooks { rows.push(slope_row(at, outlook, "cm/day")) }
-  unicode.format_table(rows, [:left, :left, :right, :right, :right, :right]) + warnings(outlooks)
+// A column of a table, with an entry for each place.
+data Column { heading: Text, align: Align, entries: List<Text> }
+
+fn Column.new(heading: Str, align: Align, take entries: List<Text>) -> Column {
+  Column { heading, align, entries }
 }
 
-fn storm_slope_table(outlooks: [SlopeOutlook], deep_slab: DeepSlab?) -> Text {
-  var rows: List<List<Text>> = [slope_headings + ["Mean change", "Fresh slab"]]
-  if deep_slab is not none { rows[0].push("Deep slab") }
-  for at, outlook in outlooks {
-    var row = slope_row(at, outlook, "cm")
-      + ["{signed(outlook.mean_change())} cm", depth(outlook.deepest_slab(), "cm")]
-    if deep_slab is some(deep) {
-      row.push(area_share(outlook.patches, cell => cell.has_slab(deep)))
-    }
+fn table_of(columns: [Column]) -> Text {
+  var rows: List<List<Text>> = [columns.map(column => column.heading)]
+  for at in 0..columns[0].entries.size { rows.push(columns.map(column => column.entries[at])) }
+  unicode.format_table(rows, columns.map(column => column.align))
+}
 
-    rows.push(row)
+fn slope_table(outlooks: [SlopeOutlook], unit: Str, more: [Column]) -> Text {
+  columns: List<Column> = [
+    Column("Slope", :left, List.filled_by(outlooks.size, at => slope_title(at, outlooks[at].name))),
+    Column("Label", :left, outlooks.map(slope => "{slope.label.name}")),
+    Column("Top wind", :right, outlooks.map(slope => "{slope.top_wind().to_fixed(1)} m/s")),
+    Column(
+      "Losing",
+      :right,
+      outlooks.map(slope => area_share(slope.patches, cell => cell.loses())),
+    ),
+    Column(
+      "Gaining",
+      :right,
+      outlooks.map(slope => area_share(slope.patches, cell => cell.gains())),
+    ),
+    Column("Deepest gain", :right, outlooks.map(slope => depth(slope.deepest_gain(), unit))),
+  ]
+
+  table_of(columns + more) + shelter_warnings(outlooks).join("")
+}
+
+fn storm_slope_columns(outlooks: [SlopeOutlook], deep_slab: DeepSlab?) -> List<Column> {
+  var columns: List<Column> = [
+    Column("Mean change", :right, outlooks.map(slope => "{signed(slope.mean_change())} cm")),
+    Column("Fresh slab", :right, outlooks.map(slope => depth(slope.deepest_slab(), "cm"))),
+  ]
+
+  if deep_slab is some(deep) {
+    shares = outlooks.map(slope => area_share(slope.patches, cell => cell.has_slab(deep)))
+    columns.push(Column("Deep slab", :right, shares))
   }
 
-  unicode.format_table(rows, [:left, :left, :right, :right, :right, :right, :right, :right, :right])
-    + warnings(outlooks)
-}
-
-fn slope_row(at: Int, outlook: SlopeOutlook, unit: Str) -> List<Text> {
-  [
-    "{maps.slope_key(at)} {outlook.name}",
-    outlook.label.name,
-    "{outlook.top_wind().to_fixed(1)} m/s",
-    area_share(outlook.patches, cell => cell.loses()),
-    area_share(outlook.patches, cell => cell.gains()),
-    depth(outlook.deepest_gain(), unit),
-  ]
+  columns
 }
 
 fn depth(snow: F64, unit: Str) -> Text {
@@ -159,46 +210,39 @@ fn signed(change: F64) -> Text {
   if size == "0.0" { size } else if change > 0.0 { "+{size}" } else { "-{size}" }
 }
 
-fn warnings(outlooks: [SlopeOutlook]) -> Text {
+// Returns a line for each calm slope that collects snow.
+fn shelter_warnings(outlooks: [SlopeOutlook]) -> List<Text> {
   outlooks
-    .filter(outlook => outlook.collects_in_shelter())
-    .map(
-      outlook => "Warning: no snow drifts on {outlook.name}, but some blows in and settles there.\n"
-    )
-    .join("")
+    .filter(slope => slope.collects_in_shelter())
+    .map(slope => "Warning: no snow drifts on {slope.name}, but some blows in and settles there.\n")
 }
 
-const lift_headings: List<Text> = ["Lift", "Strongest crosswind", "From", "Where"]
+fn lift_table(outlooks: [LiftOutlook], more: [Column]) -> Text {
+  speeds = outlooks.map(lift => "{lift.strongest.as_printed()} m/s")
+  sides = outlooks.map(lift => unless_calm(lift, "the {lift.strongest.from.name}"))
+  distances = outlooks.map(lift => {
+    unless_calm(lift, "{lift.strongest.distance.to_fixed(0)} m of {lift.length.to_fixed(0)} m")
+  })
 
-fn lift_table(outlooks: [LiftOutlook]) -> Text {
-  var rows: List<List<Text>> = [lift_headings]
-  for at, outlook in outlooks { rows.push(lift_row(at, outlook)) }
-  unicode.format_table(rows, [:left, :right, :left, :left])
+  columns: List<Column> = [
+    Column("Lift", :left, List.filled_by(outlooks.size, at => lift_title(at, outlooks[at].name))),
+    Column("Strongest crosswind", :right, speeds),
+    Column("From", :left, sides),
+    Column("Where", :left, distances),
+  ]
+
+  table_of(columns + more)
 }
 
-fn storm_lift_table(found: [LiftInStorm]) -> Text {
-  var rows: List<List<Text>> = [lift_headings + ["When"]]
-  for at, lift in found {
-    when = if lift.worst.strongest.as_printed() == 0 { "-" } else { time_text(lift.when) }
-    rows.push(lift_row(at, lift.worst) + [when])
-  }
-
-  unicode.format_table(rows, [:left, :right, :left, :left, :left])
+// A crosswind that prints as 0 has no side, place or time.
+fn unless_calm(lift: LiftOutlook, entry: Str) -> Text {
+  if lift.strongest.as_printed() == 0 { "-" } else { entry }
 }
 
-fn lift_row(at: Int, outlook: LiftOutlook) -> List<Text> {
-  crosswind = outlook.strongest
-  speed = crosswind.as_printed()
-  (from, place) = if speed == 0 {
-    ("-", "-")
-  } else {
-    (
-      "the {crosswind.from.name}",
-      "{crosswind.distance.to_fixed(0)} m of {outlook.length.to_fixed(0)} m",
-    )
-  }
+fn worst_time(lift: LiftInStorm) -> Text { unless_calm(lift.worst, time_text(lift.when)) }
 
-  ["{maps.lift_key(at)} {outlook.name}", "{speed} m/s", from, place]
+fn yes_or_no(lift: LiftOutlook, limit: Limit?) -> List<Text> {
+  if limit is some(speed) and lift.strongest.puts_on_hold(speed) { ["yes"] } else { ["no"] }
 }
 
 fn hold_times(stops: [Hold]) -> List<Text> {
@@ -207,26 +251,24 @@ fn hold_times(stops: [Hold]) -> List<Text> {
 }
 
 // Each lift that has a limit gets a row for each of its answers.
-fn hold_table(places: Places, answers: fn(Int, Limit) -> List<Text>) -> Text {
+fn hold_table(places: Places, answers: [List<Text>]) -> Text {
   var rows: List<List<Text>> = [["Lift", "Limit", "On hold"]]
   for at, lift in places.lifts {
     limit = places.limits.get(at) else continue
-    for answer in answers(at, limit) {
-      rows.push(["{maps.lift_key(at)} {lift.name}", "{limit} m/s", answer])
+    for answer in answers[at] {
+      rows.push([lift_title(at, lift.name), "{limit} m/s", answer])
     }
   }
 
   unicode.format_table(rows, [:left, :right, :left])
 }
 
-// Returns a blank line and a warning for each place that's near a cliff, or nothing if none is.
-fn cliff_warnings(places: Places, ground: Terrain) -> Text {
+// Returns a line for each place that's near a cliff.
+fn cliff_warnings(places: Places, ground: Terrain) -> List<Text> {
   near = cliffs.nearby(places, ground)
-  names = near.slopes.map(at => "{maps.slope_key(at)} {places.slopes[at].name}")
-    + near.lifts.map(at => "{maps.lift_key(at)} {places.lifts[at].name}")
-  if names.is_empty() { return "" }
-  "\n"
-    + names.map(name => "Warning: {name} is near a cliff, so its wind may be far off.\n").join("")
+  titles = near.slopes.map(at => slope_title(at, places.slopes[at].name))
+    + near.lifts.map(at => lift_title(at, places.lifts[at].name))
+  titles.map(title => "Warning: {title} is near a cliff, so its wind may be far off.\n")
 }
 
 test "a share is rounded, but never to none or all" {

@@ -7,7 +7,8 @@ import parallel
 import vectors { Vec2 }
 import ./equations { Field, zeros }
 import ./flow { Flow }
-import ./mesh { Layers, Mesh, Side, layers, per_layer }
+import ./grid { Side }
+import ./mesh { Layers, Mesh, layers, per_layer }
 
 // The most that a vertical wind may be off, as a share of the forecast wind. What the solver leaves
 // in each cell adds up from the ground to the lid, and can reach a fifth of this.

@@ -1,5 +1,4 @@
 import vectors { vec2 }
-import ./grid
 import ./samples
 import ./solver
 

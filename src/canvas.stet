@@ -1,6 +1,5 @@
 // A map made of characters, with north at the top.
-import ./grid { Grid }
-import ./outline { Cell }
+import ./grid { Cell, Grid }
 
 // The most characters across a map, inside its frame.
 pub type Width = Int where 10 <= it <= 1000, "has to be from 10 to 1000"

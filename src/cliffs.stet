@@ -1,9 +1,7 @@
 // Finds the places that are near a cliff. The grid can't show a cliff's face, and the model has no
 // eddies, so the wind there may be far off.
 import ./footprint
-import ./grid { Grid }
-import ./mesh { Side }
-import ./outline { Cell }
+import ./grid { Cell, Grid, Side }
 import ./places { Place, Places }
 import ./terrain { Terrain }
 import ./track

@@ -6,8 +6,7 @@
 // together.
 import vectors { Vec2, Vec3 }
 import ./forecast { Speed }
-import ./grid { Grid }
-import ./mesh { Side }
+import ./grid { Grid, Side }
 import ./wind { Winds }
 
 // Fresh, dry snow starts to drift in about this wind, in m/s.

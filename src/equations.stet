@@ -9,8 +9,8 @@
 // Every term with `slope` or `tilt` in it corrects for that. solver.tests derives the same flows
 // from the shapes of the cells.
 import vectors { Vec2 }
-import ./grid { Grid }
-import ./mesh { Layering, Layers, Mesh, Side, layers, per_layer }
+import ./grid { Grid, Side }
+import ./mesh { Layering, Layers, Mesh, layers, per_layer }
 
 // A number for each cell of a mesh.
 pub type Field = Grid<Layers>

@@ -1,7 +1,7 @@
 // Measures how much of a slope lies in each cell.
 import vectors { Vec2, vec2 }
 import ./borders { Border }
-import ./outline { Cell }
+import ./grid { Cell }
 import ./places { Place }
 import ./terrain { Terrain }
 import ./track

@@ -1,3 +1,4 @@
+import ./outline
 import ./places
 import ./samples
 import ./terrain { Point }

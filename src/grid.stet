@@ -1,8 +1,21 @@
 // A rectangle of values, stored a row at a time. Column 0 is in the west, and row 0 in the south.
 import parallel
+import vectors { Vec2, vec2 }
 
 pub data Grid<T> { columns: Size, rows: Size, cells: List<T> }
   where columns > 0 and rows > 0 and cells.size == columns * rows
+
+pub data Cell { column: Int, row: Int }
+
+// A side of a cell, and the step to its neighbor there.
+pub table Side | column_step: Int | row_step: Int {
+  west         | -1               | 0
+  east         | 1                | 0
+  south        | 0                | -1
+  north        | 0                | 1
+}
+
+pub fn Side.direction(self) -> Vec2<F64> { vec2(F64(@column_step), F64(@row_step)) }
 
 // Makes a grid from a function of the column and the row, on all cores.
 pub fn filled_by<T>(columns: Size, rows: Size, value: pure fn(Int, Int) -> T) -> Grid<T> {

@@ -2,8 +2,8 @@
 import math
 import vectors { Vec3 }
 import ./canvas { Canvas, Width }
-import ./grid { Grid }
-import ./outline { Cell }
+import ./grid { Cell, Grid }
+import ./outline
 import ./places { Places }
 import ./storm
 import ./terrain { Terrain }

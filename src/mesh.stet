@@ -5,9 +5,8 @@
 // is the ground itself. The lid and the outermost ring of stacks are open to the air outside.
 //
 // Lengths are measured in the grid's cells, and not in meters.
-import vectors { Vec2, vec2 }
 import ./forecast { Stability }
-import ./grid { Grid }
+import ./grid { Grid, Side }
 import ./terrain { Terrain }
 
 pub const layers = 20
@@ -120,15 +119,6 @@ pub fn Mesh.is_inside(self, column: Int, row: Int) -> Bool {
 }
 
 pub fn Mesh.floor_area(self, column: Int, row: Int) -> F64 { @xs.width(column) * @ys.width(row) }
-
-pub table Side | column_step: Int | row_step: Int {
-  west         | -1               | 0
-  east         | 1                | 0
-  south        | 0                | -1
-  north        | 0                | 1
-}
-
-pub fn Side.direction(self) -> Vec2<F64> { vec2(F64(@column_step), F64(@row_step)) }
 
 // The boundary between a stack and its neighbor.
 pub data Wall {

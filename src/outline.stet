@@ -1,10 +1,9 @@
 // Finds the cells under an outline or a line for the maps, by looking at single points. That can
 // miss a narrow part of a slope, so a slope is judged by its footprint instead.
 import vectors { Vec2 }
+import ./grid { Cell }
 import ./places { Place }
 import ./terrain { Terrain }
-
-pub data Cell { column: Int, row: Int }
 
 // Returns the cells whose centers are inside the outline. A slope that's too small or thin to hold
 // a center gets the cells that its outline runs through, so there's always at least one.

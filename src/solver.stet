@@ -5,8 +5,8 @@ import vectors { Vec2 }
 import ./balance
 import ./equations { Field }
 import ./flow { Flow }
-import ./grid
-import ./mesh { Mesh, Side, layers }
+import ./grid { Side }
+import ./mesh { Mesh, layers }
 import ./multigrid
 
 // The most that a cell may be out of balance, as a share of the wind through an area like its

@@ -1,7 +1,7 @@
 // Finds the cells in which a line runs for some length, however short. A cell that it only touches
 // doesn't count. Here a cell's edges are at whole numbers.
 import vectors { Vec2, vec2 }
-import ./outline { Cell }
+import ./grid { Cell }
 import ./terrain { Point, Terrain }
 
 // Returns each of those cells once, a row at a time. The line stops at its last point.

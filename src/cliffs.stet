@@ -4,7 +4,6 @@ import ./footprint
 import ./grid { Cell, Grid, Side }
 import ./places { Place, Places }
 import ./terrain { Terrain }
-import ./track
 
 // In meters. 2048.3 - 2043.3 comes to a little more than 5, and other steps to a little less than
 // they are.
@@ -120,7 +119,7 @@ fn near_cells(ground: Terrain) -> Grid<Bool> {
 }
 
 fn slope_cells(slope: Place, ground: Terrain) -> List<Cell> {
-  footprint.of(slope, ground).map(part => part.cell)
+  footprint.of_slope(slope, ground).map(part => part.cell)
 }
 
 // The positions, in their lists, of the places that are near a cliff.
@@ -135,7 +134,7 @@ pub fn nearby(places: Places, ground: Terrain) -> Nearby {
   }
 
   for at, lift in places.lifts {
-    if any_near(track.cells(lift.points, ground), near) { found.lifts.push(at) }
+    if any_near(footprint.of_lift(lift, ground), near) { found.lifts.push(at) }
   }
 
   found

@@ -112,7 +112,7 @@ test "every place near a cliff gets exactly one warning, and no other place does
   var expected = ""
   for (letter, outlines) in [("S", named.slopes), ("L", named.lifts.map(lift => as_line(lift)))] {
     for at, place in outlines {
-      if footprint.of(place, ground).any(part => near.has(part.cell)) {
+      if footprint.of_slope(place, ground).any(part => near.has(part.cell)) {
         expected.add(
           "Warning: {letter}{at + 1} {place.name} is near a cliff, so its wind may be far off.\n"
         )

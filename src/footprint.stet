@@ -1,10 +1,12 @@
-// Measures how much of a slope lies in each cell.
+// Finds the cells that a slope or a lift is judged by, and how much of a slope lies in each. The
+// two modules in footprint/ only serve this one. The maps have cells of their own, from
+// map_cells.stet.
 import vectors { Vec2, vec2 }
-import ./borders { Border }
+import ./footprint/borders { Border }
+import ./footprint/track
 import ./grid { Cell }
 import ./places { Place }
 import ./terrain { Terrain }
-import ./track
 
 // Areas are whole numbers, so that they add up exactly. A cell's is this many units.
 pub const whole_cell = 1 << 60
@@ -23,15 +25,17 @@ pub data Part { cell: Cell, area: Area }
 
 // Returns the slope's area in each cell of which it encloses some, a row at a time. An outline that
 // encloses nothing has the whole of each cell that it runs in, so there's always a part.
-pub fn of(slope: Place, ground: Terrain) -> List<Part> {
+pub fn of_slope(slope: Place, ground: Terrain) -> List<Part> {
   claim result.size > 0
 
-  // Here a cell's edges are at whole numbers.
-  corners = slope.points.map(point => ground.in_cells(point) + vec2(0.5, 0.5))
+  corners = slope.points.map(point => ground.from_corner(point))
   parts = enclosed(borders.around(corners), ground.blur())
   if parts.size > 0 { return parts }
   track.cells(slope.points + [slope.points[0]], ground).map(cell => Part { cell, area: whole })
 }
+
+// Returns the cells in which a lift runs for some length, a row at a time.
+pub fn of_lift(lift: Place, ground: Terrain) -> List<Cell> { track.cells(lift.points, ground) }
 
 // What the borders in one cell add to the area of that cell, and of each one further east.
 data Tally { own: i128 = 0, eastward: i128 = 0, doubt: i128 = 0 }

@@ -1,4 +1,4 @@
-import ./outline
+import ./map_cells
 import ./places
 import ./samples
 import ./terrain { Point }
@@ -8,7 +8,10 @@ import ./terrain { Point }
 fn measured(corners: [(F64, F64)], origin: (F64, F64) = (0.0, 0.0)) -> List<(Int, Int, F64)> {
   corner = Point { x: origin.0, y: origin.1 }
   points = corners.map(((x, y)) => Point { x: origin.0 + x, y: origin.1 + y })
-  of(Place { name: "Bowl", points }, Terrain { ..samples.shaped(4, 4, (_, _) => 0.0), corner })
+  of_slope(
+    Place { name: "Bowl", points },
+    Terrain { ..samples.shaped(4, 4, (_, _) => 0.0), corner },
+  )
     .map(part => {
       (part.cell.column, part.cell.row, (F64(part.area.size) / F64(whole_cell)).round_to(6))
     })
@@ -88,14 +91,14 @@ test "an outline along borders has the cells whose centers it holds, or else tho
   slope = Place { name: "Steps", points }
   legs = List.filled_by(8, at => (spots[at], spots[(at + 1) % 8]))
   cells = if all_cells().any(cell => is_inside(cell, legs)) {
-    outline.sampled_cells(slope, ground)
+    map_cells.of_slope(slope, ground)
   } else if spots.all(spot => spot == spots[0]) {
     [Cell { column: min(spots[0].0, 3), row: min(spots[0].1, 3) }]
   } else {
     all_cells().filter(cell => legs.any(((from, to)) => runs_in(cell, from, to, 1)))
   }
 
-  expect of(slope, ground) == cells.map(cell => Part { cell, area: whole })
+  expect of_slope(slope, ground) == cells.map(cell => Part { cell, area: whole })
 }
 
 // A spot on a grid of 4 by 4 cells, in whole units from its southwest corner. So a file can have it
@@ -120,7 +123,7 @@ fn parts_at(site: Site, spots: [Spot]) -> List<Part> {
     """)
 
   points = spots.map(((x, y)) => "{site.west + x}e-6,{site.south + y}e-6")
-  of(places.parse("slope Line: {points.join(" ")}", ground).slopes[0], ground)
+  of_slope(places.parse("slope Line: {points.join(" ")}", ground).slopes[0], ground)
 }
 
 // Returns true if a leg's span along one axis takes in some of a column, or of a row.

@@ -75,7 +75,7 @@ fn strongest(readings: [Crosswind]) -> Crosswind {
 
 // A straight part of a lift. A place on it is given as a share of its length.
 type Span {
-  start: Vec2<F64>,  // in cells
+  start: Vec2<F64>,  // in cells, from the first one's center
   end: Vec2<F64>,
   length: F64,      // in meters
   left: Vec2<F64>,  // a unit vector
@@ -87,8 +87,8 @@ fn Span.new(start: Point, end: Point, ground: Terrain) -> Span {
   (east, north) = (end.x - start.x, end.y - start.y)
   length = east.hypot(north)
   Span {
-    start: ground.in_cells(start),
-    end: ground.in_cells(end),
+    start: ground.from_first_center(start),
+    end: ground.from_first_center(end),
     length,
     left: vec2(-north / length, east / length),
   }

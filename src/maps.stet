@@ -3,7 +3,7 @@ import math
 import vectors { Vec3 }
 import ./canvas { Canvas, Width }
 import ./grid { Cell, Grid }
-import ./outline
+import ./map_cells
 import ./places { Places }
 import ./storm
 import ./terrain { Terrain }
@@ -70,11 +70,11 @@ data Tag { key: Text, spots: List<Cell> }
 fn mark_places(edit map: Canvas, places: Places, ground: Terrain) -> Text {
   var tags = List<Tag>()
   for at, slope in places.slopes {
-    tags.push(Tag { key: slope_key(at), spots: from_center(outline.sampled_cells(slope, ground)) })
+    tags.push(Tag { key: slope_key(at), spots: from_center(map_cells.of_slope(slope, ground)) })
   }
 
   for at, lift in places.lifts {
-    route = outline.cells_along(lift.points.map(point => ground.in_cells(point)), ground)
+    route = map_cells.of_lift(lift, ground)
     for cell in route { map.mark(cell, '•') }
 
     // Lifts often share a station, so their keys go halfway along.

@@ -111,7 +111,7 @@ test "a point on any edge of any grid is on it, and one that's a millimeter furt
   (east, north) = (west + 2 * half_cell * columns, south + 2 * half_cell * rows)
   corners: List<(Int, Int)> = [(west, south), (east, south), (east, north), (west, north)]
   outline = corners.map(((x, y)) => "{x}e-3,{y}e-3").join(" ")
-  parts = footprint.of(parse("slope All: {outline}", site).slopes[0], site)
+  parts = footprint.of_slope(parse("slope All: {outline}", site).slopes[0], site)
   expect parts.size == columns * rows
   expect parts.all(part => {
     site.heights.has(part.cell.column, part.cell.row) and part.area == footprint.whole
@@ -232,8 +232,8 @@ test "an outline that isn't one list over again keeps its own inside, and a lift
 
     // A line between two points has the same cells, however often it's given.
     if not repeats.has(written(points)) or Set.of(points.map(point => written([point]))).size == 2 {
-      expect footprint.of(read.slopes[0], ground()).map(part => (part.cell, part.area.size))
-        == footprint.of(as_given, ground()).map(part => (part.cell, part.area.size))
+      expect footprint.of_slope(read.slopes[0], ground()).map(part => (part.cell, part.area.size))
+        == footprint.of_slope(as_given, ground()).map(part => (part.cell, part.area.size))
     }
   }
 }

@@ -150,11 +150,11 @@ pub fn assess(
   }
 
   claim every at, outlook in result {
-    are_read_from(outlook.patches, footprint.of(slopes[at], ground), totals)
+    are_read_from(outlook.patches, footprint.of_slope(slopes[at], ground), totals)
   }
 
   slopes.map(slope => {
-    patches = patches_of(footprint.of(slope, ground), totals)
+    patches = patches_of(footprint.of_slope(slope, ground), totals)
     SlopeOutlook { name: slope.name, label: label_of(patches, threshold, deep_slab), patches }
   })
 }
@@ -177,8 +177,8 @@ pub proof fn covers_its_parts(
   require outer < slopes.size, inner < slopes.size
 
   claim if assess(slopes, ground, totals, threshold, deep_slab) returns outlooks {
-    if footprint.of(slopes[outer], ground) returns whole
-        and footprint.of(slopes[inner], ground) returns within {
+    if footprint.of_slope(slopes[outer], ground) returns whole
+        and footprint.of_slope(slopes[inner], ground) returns within {
       if every part in within {
         any other in whole { other.cell == part.cell }
       } {

@@ -85,7 +85,7 @@ pub fn of(
 
   claim if succeeds {
     every at, slope in places.slopes {
-      is_true_to(result.slopes[at], footprint.of(slope, ground), storm, ground, threshold)
+      is_true_to(result.slopes[at], footprint.of_slope(slope, ground), storm, ground, threshold)
     }
   }
 

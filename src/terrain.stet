@@ -310,7 +310,14 @@ pub fn Terrain.on_grid(self, point: Point) -> Point? {
   Point { x, y }
 }
 
-// Returns a point's column and row, which are whole numbers at the center of a cell.
-pub fn Terrain.in_cells(self, point: Point) -> Vec2<F64> {
+// Returns a point's place in cells, with the cells' centers at whole numbers. That suits a blend or
+// a sample of the values at those centers.
+pub fn Terrain.from_first_center(self, point: Point) -> Vec2<F64> {
   vec2((point.x - @corner.x) / @cell_size - 0.5, (point.y - @corner.y) / @cell_size - 0.5)
+}
+
+// Returns a point's place in cells, with the cells' edges at whole numbers. That suits the tracing
+// of a line or an area. It's worked out from the other, so that the two round alike.
+pub fn Terrain.from_corner(self, point: Point) -> Vec2<F64> {
+  @from_first_center(point) + vec2(0.5, 0.5)
 }

@@ -168,7 +168,8 @@ test "a bad header is refused" {
 
 test "points are placed on the grid" {
   terrain = parse("{header}1 2 3 4 5 6")
-  expect terrain.in_cells(Point { x: 125.0, y: 200.0 }) == vec2(2.0, -0.5)
+  expect terrain.from_first_center(Point { x: 125.0, y: 200.0 }) == vec2(2.0, -0.5)
+  expect terrain.from_corner(Point { x: 125.0, y: 200.0 }) == vec2(2.5, 0.0)
   for (x, y) in [(130.0, 200.0), (100.0, 220.0)] {
     expect terrain.on_grid(Point { x, y }) == Point { x, y }
   }

@@ -43,8 +43,8 @@ pub fn pattern(terrain: Terrain, from: Bearing, stability: Stability) -> Winds {
 // The equations are linear, so a pattern only has to be scaled.
 pub fn at_speed(unit: Winds, speed: Speed) -> Winds { unit.map(each => each.scale(speed)) }
 
-// Blends the horizontal winds of the four cells around a place, which is given in cells. The outer
-// half of a cell on the edge has that cell's wind.
+// Blends the horizontal winds of the four cells around a place, which is given in cells from the
+// first one's center. The outer half of a cell on the edge has that cell's wind.
 pub fn between_cells(winds: Winds, place: Vec2<F64>) -> Vec2<F64> {
   column = place.x.floor().to_int() else panic("the place is on the grid")
   row = place.y.floor().to_int() else panic("the place is on the grid")

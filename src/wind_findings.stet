@@ -84,7 +84,13 @@ pub fn of(ground: Terrain, places: Places, forecast: Forecast, threshold: Speed)
   claim if succeeds { result.slopes.size == places.slopes.size }
   claim if succeeds {
     every at, slope in places.slopes {
-      is_true_to(result.slopes[at], footprint.of(slope, ground), result.winds, forecast, threshold)
+      is_true_to(
+        result.slopes[at],
+        footprint.of_slope(slope, ground),
+        result.winds,
+        forecast,
+        threshold,
+      )
     }
   }
 
@@ -99,11 +105,11 @@ pub fn of(ground: Terrain, places: Places, forecast: Forecast, threshold: Speed)
   daily = totals.after_one_day(rates)
   outlooks = slopes.assess(places.slopes, ground, daily, threshold)
   prove every at, slope in places.slopes {
-    is_true_to(outlooks[at], footprint.of(slope, ground), winds, forecast, threshold)
+    is_true_to(outlooks[at], footprint.of_slope(slope, ground), winds, forecast, threshold)
   } by {
     follows_the_wind(
       outlooks[at],
-      footprint.of(slope, ground),
+      footprint.of_slope(slope, ground),
       winds,
       forecast,
       rates,

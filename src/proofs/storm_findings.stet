@@ -117,11 +117,11 @@ proof fn all_follow_the_winds(
   require identical(outlooks, slopes.assess(outlines, ground, sums, threshold, deep_slab))
 
   claim every at, slope in outlines {
-    is_true_to(outlooks[at], footprint.of(slope, ground), storm, ground, threshold)
+    is_true_to(outlooks[at], footprint.of_slope(slope, ground), storm, ground, threshold)
   } by {
     follows_the_winds(
       outlooks[at],
-      footprint.of(slope, ground),
+      footprint.of_slope(slope, ground),
       sums,
       storm,
       ground,

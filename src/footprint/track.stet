@@ -1,15 +1,15 @@
 // Finds the cells in which a line runs for some length, however short. A cell that it only touches
 // doesn't count. Here a cell's edges are at whole numbers.
 import vectors { Vec2, vec2 }
-import ./grid { Cell }
-import ./terrain { Point, Terrain }
+import ../grid { Cell }
+import ../terrain { Point, Terrain }
 
 // Returns each of those cells once, a row at a time. The line stops at its last point.
 pub fn cells(line: [Point], ground: Terrain) -> List<Cell> {
   claim result.size > 0
 
   blur = ground.blur()
-  points = line.map(point => ground.in_cells(point).map(place => snapped(place + 0.5, blur)))
+  points = line.map(point => ground.from_corner(point).map(place => snapped(place, blur)))
   var found = Set<Cell>()
   for at in 1..points.size {
     (from, to) = (points[at - 1], points[at])

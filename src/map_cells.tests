@@ -4,7 +4,7 @@ import ./terrain { Point }
 // The grid runs from -20,-20 to 20,20.
 fn covered(corners: [(Int, Int)]) -> List<(Int, Int)> {
   slope = Place { name: "Bowl", points: corners.map(((x, y)) => Point { x: F64(x), y: F64(y) }) }
-  sampled_cells(slope, samples.shaped(4, 4, (_, _) => 0.0)).map(cell => (cell.column, cell.row))
+  of_slope(slope, samples.shaped(4, 4, (_, _) => 0.0)).map(cell => (cell.column, cell.row))
 }
 
 test "an outline's sample is the cells whose centers are inside it" {

@@ -1,5 +1,6 @@
-// Finds the cells under an outline or a line for the maps, by looking at single points. That can
-// miss a narrow part of a slope, so a slope is judged by its footprint instead.
+// Finds the cells on which the maps draw a place, by looking at single points. That can miss a
+// narrow part of it, so the tables and the warnings go by footprint.stet instead. The two often
+// differ, and swapping one for the other would change the report.
 import vectors { Vec2 }
 import ./grid { Cell }
 import ./places { Place }
@@ -7,12 +8,17 @@ import ./terrain { Terrain }
 
 // Returns the cells whose centers are inside the outline. A slope that's too small or thin to hold
 // a center gets the cells that its outline runs through, so there's always at least one.
-pub fn sampled_cells(slope: Place, ground: Terrain) -> List<Cell> {
+pub fn of_slope(slope: Place, ground: Terrain) -> List<Cell> {
   claim result.size > 0
 
-  corners = slope.points.map(point => ground.in_cells(point))
+  corners = slope.points.map(point => ground.from_first_center(point))
   inside = centers_inside(corners, ground)
   if inside.is_empty() { cells_along(corners + [corners[0]], ground) } else { inside }
+}
+
+// Returns the cells under a lift, in order from its start.
+pub fn of_lift(lift: Place, ground: Terrain) -> List<Cell> {
+  cells_along(lift.points.map(point => ground.from_first_center(point)), ground)
 }
 
 // A center on the border between two slopes belongs to the one on its east or north.
@@ -44,7 +50,7 @@ fn row_crossings(corners: [Vec2<F64>], y: F64) -> List<F64> {
 }
 
 // Returns the cells under a line, which is given in cells, and is looked at four times in each.
-pub fn cells_along(line: [Vec2<F64>], ground: Terrain) -> List<Cell> {
+fn cells_along(line: [Vec2<F64>], ground: Terrain) -> List<Cell> {
   claim if line.size >= 2 { result.size > 0 }
 
   var cells = Set<Cell>()

@@ -4,8 +4,8 @@
 //     lift Summit Express: 200,100 600,1200
 //     limit Summit Express: 15
 import unicode
-import ./line_ends
 import ./terrain { Coordinate, Point, Terrain }
+import ./text_file { Mistake }
 
 // A slope's points are the corners of its outline. A lift's run from its start to its end.
 pub data Place { name: Text, points: List<Point> } where points.size >= 2
@@ -27,36 +27,23 @@ type Kind = slope | lift | limit
 // A limit may come before its lift, so it waits here until the whole file has been read.
 data LimitLine { line: Int, name: Text, limit: Limit }
 
-pub data PlaceError { line: Int, problem: Text }
-
-pub PlaceError is Shown {
-  fn text(self) -> Text { "line {@line}: {@problem}" }
-}
-
-type Mistake { problem: Text }
-
 pub fn parse(text: Str, ground: Terrain) -> Places {
   var places = Places {}, seen = Set<(Kind, Text)>(), limits = List<LimitLine>()
-  for index, raw_line in line_ends.split(text.trim_prefix("\u{feff}")) {
-    line = raw_line.trim()
-    if line.is_empty() or line.starts_with("#") { continue }
-    {
-      (kind, name, rest) = split_line(line)
-      match kind {
-        :slope => places.slopes.push(parse_place(kind, name, rest, 3, ground))
-        :lift => places.lifts.push(parse_place(kind, name, rest, 2, ground))
-        :limit => limits.push(LimitLine { line: index + 1, name, limit: parse_limit(rest.trim()) })
-      }
-
-      // Two slopes of one name would look like one slope with two labels.
-      if not seen.add((kind, unicode.name_key(name))) {
-        link = if kind == :limit { "for" } else { "named" }
-        fail Mistake { problem: "there's already a {kind.name} {link} {name}" }
-      }
-    } catch e {
-      fail PlaceError { line: index + 1, problem: e.problem }
+  text_file.each_entry(text, (number, line) => {
+    (kind, name, rest) = split_line(line)
+    check_name(kind, name)
+    match kind {
+      :slope => places.slopes.push(parse_place(kind, name, rest, 3, ground))
+      :lift => places.lifts.push(parse_place(kind, name, rest, 2, ground))
+      :limit => limits.push(LimitLine { line: number, name, limit: parse_limit(rest.trim()) })
     }
-  }
+
+    // Two slopes of one name would look like one slope with two labels.
+    if not seen.add((kind, unicode.name_key(name))) {
+      link = if kind == :limit { "for" } else { "named" }
+      fail Mistake { problem: "there's already a {kind.name} {link} {name}" }
+    }
+  })
 
   places.limits = by_lift(limits, places.lifts)
   places
@@ -68,8 +55,11 @@ fn split_line(line: Str) -> (Kind, Str, Str) {
   word = title.words().first() else ""
   kind = Kind.from_name(word)
     else fail Mistake { problem: "expected slope, lift or limit at the start" }
-  name = unicode.trim(title.trim_prefix(word))
   rest = listed else fail Mistake { problem: "expected a colon after the name" }
+  (kind, unicode.trim(title.trim_prefix(word)), rest)
+}
+
+fn check_name(kind: Kind, name: Str) {
   if name.is_empty() { fail Mistake { problem: "a {kind.name} needs a name" } }
   if name.chars.any(each => each.is_unsafe_to_print()) {
     fail Mistake { problem: "the name has a control character" }
@@ -81,8 +71,6 @@ fn split_line(line: Str) -> (Kind, Str, Str) {
       problem: "a line can have only one place, but this has a point before its last colon",
     }
   }
-
-  (kind, name, rest)
 }
 
 // Other text may run on from the point, so only the start of its Y is read: at most a sign, a
@@ -149,7 +137,7 @@ fn by_lift(limits: [LimitLine], lifts: [Place]) -> Map<Int, Limit> {
   for at, lift in lifts { positions[unicode.name_key(lift.name)] = at }
   for each in limits {
     at = positions.get(unicode.name_key(each.name))
-      else fail PlaceError { line: each.line, problem: "there's no lift named {each.name}" }
+      else fail Mistake { line: each.line, problem: "there's no lift named {each.name}" }
     found[at] = each.limit
   }
 

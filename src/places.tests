@@ -124,7 +124,7 @@ test "a point on any edge of any grid is on it, and one that's a millimeter furt
     (west, north + 1),
   ]
   for (x, y) in beyond {
-    expect parse("slope All: {outline} {x}e-3,{y}e-3", site) fails PlaceError { .. }
+    expect parse("slope All: {outline} {x}e-3,{y}e-3", site) fails Mistake { line: some(1), .. }
   }
 }
 

@@ -5,7 +5,7 @@
 //     2027-01-10 03:00 end
 import time
 import ./forecast { Bearing, Forecast, Speed, Stability }
-import ./line_ends
+import ./text_file { Mistake }
 
 // There are no zones or clock changes, so times are kept as if they were in UTC.
 pub data Period { start: Moment, end: Moment, forecast: Forecast } where start < end
@@ -78,49 +78,33 @@ pub fn ignores_a_split(before: Storm, period: Period, cut: Moment) -> ProofOnly<
   proof_only(identical(first, Storm(period)) and identical(split, whole))
 }
 
-pub data StormError { line: Int?, problem: Text }
-
-pub StormError is Shown {
-  fn text(self) -> Text {
-    if @line is some(line) { "line {line}: {@problem}" } else { @problem }
-  }
-}
-
-type Mistake { problem: Text }
-
 // A line of the file. The one that says `end` has no forecast.
 data Entry { time: Moment, forecast: Forecast? }
 
 // A line that gives no stability has `usual`.
 pub fn parse(text: Str, usual: Stability) -> Storm {
   var storm: Storm? = none, previous: Entry? = none
-  for index, raw_line in line_ends.split(text.trim_prefix("\u{feff}")) {
-    line = raw_line.trim()
-    if line.is_empty() or line.starts_with("#") { continue }
-    {
-      entry = parse_line(line.words().list(), usual)
-      if previous is some(before) {
-        period = between(before, entry)
-        if edit storm is some(so_far) {
-          so_far.add(period.forecast, period.end)
-        } else {
-          storm = Storm(period)
-        }
-      } else if entry.forecast is none {
-        fail Mistake { problem: "expected a wind before end" }
+  text_file.each_entry(text, (_, line) => {
+    entry = parse_line(line.words().list(), usual)
+    if previous is some(before) {
+      period = between(before, entry)
+      if edit storm is some(so_far) {
+        so_far.add(period.forecast, period.end)
+      } else {
+        storm = Storm(period)
       }
-
-      previous = entry
-    } catch e {
-      fail StormError { line: index + 1, problem: e.problem }
+    } else if entry.forecast is none {
+      fail Mistake { problem: "expected a wind before end" }
     }
-  }
+
+    previous = entry
+  })
 
   if previous?.forecast is not none {
-    fail StormError { line: none, problem: "expected a last line such as 2027-01-10 03:00 end" }
+    fail Mistake { problem: "expected a last line such as 2027-01-10 03:00 end" }
   }
 
-  storm else fail StormError { line: none, problem: "a storm needs at least one wind" }
+  storm else fail Mistake { problem: "a storm needs at least one wind" }
 }
 
 fn between(before: Entry, after: Entry) -> Period {

@@ -1,7 +1,7 @@
 // The ground, as it's read from an Esri ASCII grid. All lengths are in meters.
 import vectors { Vec2, vec2 }
 import ./grid { Grid }
-import ./line_ends
+import ./text_file
 
 // No dry land is outside this range, but the usual markers for a gap, such as -999 and 32767, are.
 pub type Height = F64 where -500.0 <= it <= 9000.0
@@ -161,16 +161,25 @@ fn read_heights(words: [Str], columns: Size, rows: Size, gap_marker: F64?) -> Li
   heights
 }
 
-// The format lets a row run over several lines. But if each row has one line, a short one has lost
-// a height, even when a long one makes up the total. And if the lines would be the rows with ncols
-// and nrows swapped, reading them as wrapped would scramble the ground.
-fn check_rows(text: Str, columns: Size, rows: Size) {
-  lines = line_ends.split(text)
+// Returns the lines that don't begin with a header's key. The format itself is just words, however
+// they're wrapped, so `split_header` goes by words. But the two checks below are about where the
+// lines end, which words don't show. So they can miss a file whose heights begin on a line of the
+// header, or which has a key's value on a line of its own.
+fn height_lines(text: Str) -> List<Str> {
+  text_file.lines(text)
     .filter(line => line.words().first() is some(word) and not header_keys.has(word.lower_ascii()))
+}
+
+// If the lines would be the rows with ncols and nrows swapped, reading them as wrapped rows would
+// scramble the ground.
+fn check_not_swapped(lines: [Str], columns: Size, rows: Size) {
   if columns != rows and lines.size == columns and lines.all(line => line.words().count() == rows) {
     fail GridError.swapped(columns, rows)
   }
+}
 
+// If each row has one line, a short one has lost a height, even when a long one makes up the total.
+fn check_row_lengths(lines: [Str], columns: Size, rows: Size) {
   if lines.size != rows { return }
   for at, line in lines {
     found = line.words().count()
@@ -268,7 +277,7 @@ pub fn parse(file: Str) -> Terrain {
 
   claim if succeeds { has_no_sheer_step(result) }
 
-  text = file.trim_prefix("\u{feff}")
+  text = text_file.without_byte_order_mark(file)
   words = text.words().list()
   (header, header_size) = split_header(words)
   columns = header.count("ncols")
@@ -276,7 +285,9 @@ pub fn parse(file: Str) -> Terrain {
   cell_size = CellSize.of(header.number("cellsize"))
     else fail GridError.bad_header("cellsize has to be in meters, from 0.1 to 100000")
   corner = Point { x: header.edge("x", cell_size), y: header.edge("y", cell_size) }
-  check_rows(text, columns, rows)
+  lines = height_lines(text)
+  check_not_swapped(lines, columns, rows)
+  check_row_lengths(lines, columns, rows)
 
   // The file begins with the northernmost row.
   listed = read_heights(words[header_size..], columns, rows, header.gap_marker())

@@ -18,14 +18,14 @@ pub table Stability | vertical_cost: F64 {
 
 pub data Forecast { speed: Speed, from: Bearing, stability: Stability }
 
-// Returns the way that the wind blows, as a unit vector whose x is east and whose y is north.
-pub fn Forecast.heading(self) -> Vec2<F64> {
-  angle = @from.to_radians()
+// Returns the way that a wind blows, as a unit vector whose x is east and whose y is north.
+pub fn heading_from(from: Bearing) -> Vec2<F64> {
+  angle = from.to_radians()
   vec2(-angle.sin(), -angle.cos())
 }
 
 test "a wind is named for where it comes from" {
   (from, x, y) = each((0.0, 0.0, -1.0), (90.0, -1.0, 0.0), (180.0, 0.0, 1.0), (270.0, 1.0, 0.0))
-  heading = Forecast { speed: 5.0, from, stability: :neutral }.heading()
+  heading = heading_from(from)
   expect (heading - vec2(x, y)).length() < 1e-12
 }

@@ -24,6 +24,9 @@ pub spec fn Patterns.are_over(self, ground: Terrain) -> Bool {
 // There are eight slots.
 pub proof fn are_few(solved: Patterns) {
   claim solved.kept.size <= 8
+
+  // A storm's limit of eight solves also counts one that's under way or has failed, and so fills
+  // no slot. This leaves room for that one.
   claim every slot: Slot { solved.kept.has(slot) or solved.kept.size < 8 }
 
   pigeonhole_in_range(

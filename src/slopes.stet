@@ -59,13 +59,18 @@ pub fn label_of(patches: [Patch], threshold: Speed, deep_slab: DeepSlab? = none)
   spec by_slab = not is_calm and covered > 0 and 4 * (covered + whole_margin) >= whole
   spec by_totals = not is_calm and not by_slab
 
-  // A slope is unchanged when the wind nowhere reaches the threshold, however deep its slab is.
-  claim if every patch in patches { patch.total.top_wind < threshold } { result == :unchanged }
+  // These three claims define the labels. Any other slope is mixed.
   claim (result == :unchanged) == (is_calm or (by_totals and lost + gained == 0))
   claim (result == :scoured)
     == (by_totals and lost > 0 and 5 * (lost + margin) >= 4 * (lost + gained))
   claim (result == :loading)
     == (by_slab or (by_totals and gained > 0 and 5 * (gained + margin) >= 4 * (lost + gained)))
+
+  // The other five follow from those. They say what the forecaster relies on, and would fail if the
+  // definitions had a slip that the code shared.
+
+  // A slope is unchanged when the wind nowhere reaches the threshold, however deep its slab is.
+  claim if every patch in patches { patch.total.top_wind < threshold } { result == :unchanged }
 
   // The margin only settles ties. It never turns less than 79.99% into four fifths, or less than
   // 24.99% into a quarter.

@@ -7,7 +7,7 @@
 // conserve it, and is a sum of the faces' areas, each times the difference between numbers on its
 // two sides.
 import vectors { Vec3, vec2, vec3 }
-import ./forecast { Forecast, Stability }
+import ./forecast { Stability, heading_from }
 import ./samples { Crags }
 import ./terrain { Terrain }
 
@@ -81,7 +81,7 @@ fn model_of(mesh: Mesh, wind: Vec3<F64>, potential: Field) -> Model {
 // A Flow conserves air, so a model that matches it on every face does too.
 fn expect_smallest_change(ground: Terrain, stability: Stability, from: F64) {
   mesh = Mesh(ground, stability)
-  heading = Forecast { speed: 1.0, from, stability }.heading()
+  heading = heading_from(from)
   Solution { potential, flow: solved, .. } = solve(mesh, heading)
   model = model_of(mesh, Vec3.of(heading, 0.0), potential)
   for row in 1..potential.rows - 1 {

@@ -1,7 +1,7 @@
 // The wind near the ground, which is what moves snow and swings chairs.
 import vectors { Vec2, Vec3, vec2 }
 import ./equations
-import ./forecast { Bearing, Forecast, Speed, Stability }
+import ./forecast { Bearing, Forecast, Speed, Stability, heading_from }
 import ./grid { Grid }
 import ./mesh { Mesh }
 import ./solver { Solution, SolveError }
@@ -31,8 +31,7 @@ pub fn near_ground(terrain: Terrain, forecast: Forecast) -> Winds {
 
 // Returns the wind in a forecast of speed 1.
 pub fn pattern(terrain: Terrain, from: Bearing, stability: Stability) -> Winds {
-  heading = Forecast { speed: 1.0, from, stability }.heading()
-  solved = solver.solve(Mesh(terrain, stability), heading)
+  solved = solver.solve(Mesh(terrain, stability), heading_from(from))
   margin = mesh.apron(terrain, stability)
   height = reading_height / terrain.cell_size
   grid.filled_by(terrain.heights.columns, terrain.heights.rows, (column, row) => {

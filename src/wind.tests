@@ -115,7 +115,7 @@ test "and over a mountain, whose cells are much wider than the wind's height" {
 }
 
 // Beyond the grid, the ground carries on at the heights of its edge. So a grid that takes in more
-// of that ground is the same mountain, and has to have the same wind, within 2% of the forecast
+// of that ground is the same mountain, and has to have the same wind, within 5% of the forecast
 // speed.
 fn expect_same_when_widened(ground: Terrain, forecast: Forecast, margins: (Size, Size)) {
   Grid { columns, rows, .. } = ground.heights

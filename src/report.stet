@@ -21,13 +21,12 @@ data Contents {
   heading: Text,
   weakest_wind: F64,
   totals: Grid<Total>,
-  snow_unit: Text,
+  totals_unit: Text,
   mapped_winds: Winds,
   mapped_start: Moment?,  // of the storm's period that has those winds
-  slopes: List<SlopeOutlook>,
-  more_slope_columns: List<Column>,
-  lifts: List<LiftOutlook>,
-  more_lift_columns: List<Column>,
+  slope_rows: List<Row>,
+  shelter_warnings: List<Text>,
+  lift_rows: List<Row>,
   on_hold: List<List<Text>>,  // each lift's answers, which only print if it has a limit
 }
 
@@ -40,20 +39,20 @@ pub fn write_wind(
 ) -> Text {
   found = wind_findings.of(ground, places, forecast, threshold)
   air = forecast.stability.name.replace("_", " ")
-  on_hold =
-    List.filled_by(found.lifts.size, at => yes_or_no(found.lifts[at], places.limits.get(at)))
   contents = Contents {
     heading: "Forecast  {forecast.speed} m/s from {forecast.from}°, in {air} air",
     weakest_wind: found.weakest_wind,
     totals: found.totals,
-    snow_unit: "cm/day",
+    totals_unit: "cm/day",
     mapped_winds: found.winds,
     mapped_start: none,
-    slopes: found.slopes,
-    more_slope_columns: [],
-    lifts: found.lifts,
-    more_lift_columns: [],
-    on_hold,
+    slope_rows: List.filled_by(found.slopes.size, at => slope_row(at, found.slopes[at], "cm/day")),
+    shelter_warnings: shelter_warnings(found.slopes),
+    lift_rows: List.filled_by(found.lifts.size, at => lift_row(at, found.lifts[at])),
+    on_hold: List.filled_by(
+      found.lifts.size,
+      at => yes_or_no(found.lifts[at], places.limits.get(at)),
+    ),
   }
 
   assemble(contents, ground, places, threshold, map_width)
@@ -68,18 +67,19 @@ pub fn write_storm(
   deep_slab: DeepSlab? = none,
 ) -> Text {
   found = storm_findings.of(ground, places, storm, threshold, deep_slab)
-  more_slope_columns = storm_slope_columns(found.slopes, deep_slab)
   contents = Contents {
     heading: "Storm     {time_text(storm.start())} to {time_text(storm.end())}",
     weakest_wind: found.weakest_wind,
     totals: found.totals,
-    snow_unit: "cm",
+    totals_unit: "cm",
     mapped_winds: found.peak_winds,
     mapped_start: storm.peak().start,
-    slopes: found.slopes,
-    more_slope_columns,
-    lifts: found.lifts.map(lift => lift.worst),
-    more_lift_columns: [Column("When", :left, found.lifts.map(lift => worst_time(lift)))],
+    slope_rows: List.filled_by(
+      found.slopes.size,
+      at => storm_slope_row(at, found.slopes[at], deep_slab),
+    ),
+    shelter_warnings: shelter_warnings(found.slopes),
+    lift_rows: List.filled_by(found.lifts.size, at => storm_lift_row(at, found.lifts[at])),
     on_hold: found.lifts.map(lift => hold_times(lift.holds)),
   }
 
@@ -98,18 +98,15 @@ fn assemble(
     sections.push(maps.heights(ground, places, width))
     sections.push(maps.speeds(contents.mapped_winds, width, contents.mapped_start))
     sections.push(maps.directions(contents.mapped_winds, width, contents.mapped_start))
-    sections.push(maps.drifting(contents.totals, ground, places, width, contents.snow_unit))
+    sections.push(maps.drifting(contents.totals, ground, places, width, contents.totals_unit))
   }
 
   if places.slopes.size > 0 {
-    sections.push(slope_table(contents.slopes, contents.snow_unit, contents.more_slope_columns))
+    sections.push(table_of(contents.slope_rows) + contents.shelter_warnings.join(""))
   }
 
-  if places.lifts.size > 0 {
-    sections.push(lift_table(contents.lifts, contents.more_lift_columns))
-  }
-
-  if places.limits.size > 0 { sections.push(hold_table(places, contents.on_hold)) }
+  if places.lifts.size > 0 { sections.push(table_of(contents.lift_rows)) }
+  if places.limits.size > 0 { sections.push(table_of(hold_rows(places, contents.on_hold))) }
   warnings = cliff_warnings(places, ground)
   if warnings.size > 0 { sections.push(warnings.join("")) }
   sections.join("\n")
@@ -153,52 +150,40 @@ fn area_share(patches: [Patch], passes: fn(Total) -> Bool) -> Text {
 fn slope_title(at: Int, name: Str) -> Text { "{maps.slope_key(at)} {name}" }
 fn lift_title(at: Int, name: Str) -> Text { "{maps.lift_key(at)} {name}" }
 
-// A column of a table, with an entry for each place.
-data Column { heading: Text, align: Align, entries: List<Text> }
+// An entry of a table, with the heading and the alignment of its column.
+data Entry { heading: Text, align: Align, text: Text }
+type Row = List<Entry>
 
-fn Column.new(heading: Str, align: Align, take entries: List<Text>) -> Column {
-  Column { heading, align, entries }
+fn left(heading: Str, text: Str) -> Entry { Entry { heading, align: :left, text } }
+fn right(heading: Str, text: Str) -> Entry { Entry { heading, align: :right, text } }
+
+// There's at least one row, and they all have the same columns.
+fn table_of(rows: [Row]) -> Text {
+  var lines: List<List<Text>> = [rows[0].map(entry => entry.heading)]
+  for row in rows { lines.push(row.map(entry => entry.text)) }
+  unicode.format_table(lines, rows[0].map(entry => entry.align))
 }
 
-fn table_of(columns: [Column]) -> Text {
-  var rows: List<List<Text>> = [columns.map(column => column.heading)]
-  for at in 0..columns[0].entries.size { rows.push(columns.map(column => column.entries[at])) }
-  unicode.format_table(rows, columns.map(column => column.align))
-}
-
-fn slope_table(outlooks: [SlopeOutlook], unit: Str, more: [Column]) -> Text {
-  columns: List<Column> = [
-    Column("Slope", :left, List.filled_by(outlooks.size, at => slope_title(at, outlooks[at].name))),
-    Column("Label", :left, outlooks.map(slope => "{slope.label.name}")),
-    Column("Top wind", :right, outlooks.map(slope => "{slope.top_wind().to_fixed(1)} m/s")),
-    Column(
-      "Losing",
-      :right,
-      outlooks.map(slope => area_share(slope.patches, cell => cell.loses())),
-    ),
-    Column(
-      "Gaining",
-      :right,
-      outlooks.map(slope => area_share(slope.patches, cell => cell.gains())),
-    ),
-    Column("Deepest gain", :right, outlooks.map(slope => depth(slope.deepest_gain(), unit))),
+fn slope_row(at: Int, slope: SlopeOutlook, unit: Str) -> Row {
+  [
+    left("Slope", slope_title(at, slope.name)),
+    left("Label", slope.label.name),
+    right("Top wind", "{slope.top_wind().to_fixed(1)} m/s"),
+    right("Losing", area_share(slope.patches, cell => cell.loses())),
+    right("Gaining", area_share(slope.patches, cell => cell.gains())),
+    right("Deepest gain", depth(slope.deepest_gain(), unit)),
   ]
-
-  table_of(columns + more) + shelter_warnings(outlooks).join("")
 }
 
-fn storm_slope_columns(outlooks: [SlopeOutlook], deep_slab: DeepSlab?) -> List<Column> {
-  var columns: List<Column> = [
-    Column("Mean change", :right, outlooks.map(slope => "{signed(slope.mean_change())} cm")),
-    Column("Fresh slab", :right, outlooks.map(slope => depth(slope.deepest_slab(), "cm"))),
-  ]
-
+fn storm_slope_row(at: Int, slope: SlopeOutlook, deep_slab: DeepSlab?) -> Row {
+  var row = slope_row(at, slope, "cm")
+  row.push(right("Mean change", "{signed(slope.mean_change())} cm"))
+  row.push(right("Fresh slab", depth(slope.deepest_slab(), "cm")))
   if deep_slab is some(deep) {
-    shares = outlooks.map(slope => area_share(slope.patches, cell => cell.has_slab(deep)))
-    columns.push(Column("Deep slab", :right, shares))
+    row.push(right("Deep slab", area_share(slope.patches, cell => cell.has_slab(deep))))
   }
 
-  columns
+  row
 }
 
 fn depth(snow: F64, unit: Str) -> Text {
@@ -217,29 +202,25 @@ fn shelter_warnings(outlooks: [SlopeOutlook]) -> List<Text> {
     .map(slope => "Warning: no snow drifts on {slope.name}, but some blows in and settles there.\n")
 }
 
-fn lift_table(outlooks: [LiftOutlook], more: [Column]) -> Text {
-  speeds = outlooks.map(lift => "{lift.strongest.as_printed()} m/s")
-  sides = outlooks.map(lift => unless_calm(lift, "the {lift.strongest.from.name}"))
-  distances = outlooks.map(lift => {
-    unless_calm(lift, "{lift.strongest.distance.to_fixed(0)} m of {lift.length.to_fixed(0)} m")
-  })
-
-  columns: List<Column> = [
-    Column("Lift", :left, List.filled_by(outlooks.size, at => lift_title(at, outlooks[at].name))),
-    Column("Strongest crosswind", :right, speeds),
-    Column("From", :left, sides),
-    Column("Where", :left, distances),
+fn lift_row(at: Int, lift: LiftOutlook) -> Row {
+  crosswind = lift.strongest
+  place = "{crosswind.distance.to_fixed(0)} m of {lift.length.to_fixed(0)} m"
+  [
+    left("Lift", lift_title(at, lift.name)),
+    right("Strongest crosswind", "{crosswind.as_printed()} m/s"),
+    left("From", unless_calm(lift, "the {crosswind.from.name}")),
+    left("Where", unless_calm(lift, place)),
   ]
+}
 
-  table_of(columns + more)
+fn storm_lift_row(at: Int, lift: LiftInStorm) -> Row {
+  lift_row(at, lift.worst) + [left("When", unless_calm(lift.worst, time_text(lift.when)))]
 }
 
 // A crosswind that prints as 0 has no side, place or time.
-fn unless_calm(lift: LiftOutlook, entry: Str) -> Text {
-  if lift.strongest.as_printed() == 0 { "-" } else { entry }
+fn unless_calm(lift: LiftOutlook, text: Str) -> Text {
+  if lift.strongest.as_printed() == 0 { "-" } else { text }
 }
-
-fn worst_time(lift: LiftInStorm) -> Text { unless_calm(lift.worst, time_text(lift.when)) }
 
 fn yes_or_no(lift: LiftOutlook, limit: Limit?) -> List<Text> {
   if limit is some(speed) and lift.strongest.puts_on_hold(speed) { ["yes"] } else { ["no"] }
@@ -251,16 +232,17 @@ fn hold_times(stops: [Hold]) -> List<Text> {
 }
 
 // Each lift that has a limit gets a row for each of its answers.
-fn hold_table(places: Places, answers: [List<Text>]) -> Text {
-  var rows: List<List<Text>> = [["Lift", "Limit", "On hold"]]
+fn hold_rows(places: Places, answers: [List<Text>]) -> List<Row> {
+  var rows = List<Row>()
   for at, lift in places.lifts {
     limit = places.limits.get(at) else continue
+    title = lift_title(at, lift.name)
     for answer in answers[at] {
-      rows.push([lift_title(at, lift.name), "{limit} m/s", answer])
+      rows.push([left("Lift", title), right("Limit", "{limit} m/s"), left("On hold", answer)])
     }
   }
 
-  unicode.format_table(rows, [:left, :right, :left])
+  rows
 }
 
 // Returns a line for each place that's near a cliff.

@@ -40,12 +40,13 @@ fn printed(
   slope = places.Place { name: "Bowl", points: corners.map(corner => on_map(corner, site)) }
   cells = grid.filled_by(4, 4, (column, row) => snow[4 * row + column])
   outlooks = slopes.assess([slope], ground, cells, 5.0, deep_slab)
-  lines = if deep_slab is none {
-    slope_table(outlooks, "cm/day", [])
+  row = if deep_slab is none {
+    slope_row(0, outlooks[0], "cm/day")
   } else {
-    slope_table(outlooks, "cm", storm_slope_columns(outlooks, deep_slab))
+    storm_slope_row(0, outlooks[0], deep_slab)
   }
 
+  lines = table_of([row]) + shelter_warnings(outlooks).join("")
   words = lines.cut_text("S1 Bowl").1 else panic("the slope has a row")
   words.words().map(word => "{word}")
 }
@@ -283,7 +284,7 @@ fn chair(speed: F64, from: lifts.Hand, distance: F64) -> LiftOutlook {
 
 test "a lift's row has its side and place, unless its crosswind rounds to nothing" {
   outlooks = [chair(15.66, :left, 1246.6), chair(0.06, :right, 30.2), chair(0.04, :left, 9.0)]
-  expect lift_table(outlooks, []) == """
+  expect table_of(List.filled_by(3, at => lift_row(at, outlooks[at]))) == """
     Lift      Strongest crosswind  From       Where
     L1 Chair             15.7 m/s  the left   1247 m of 1312 m
     L2 Chair              0.1 m/s  the right  30 m of 1312 m

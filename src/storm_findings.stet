@@ -158,6 +158,7 @@ fn gather(ground: Terrain, lift_lines: [Place], storm: Storm, threshold: Speed) 
   var crosswinds = List<List<LiftOutlook>>(), peak_winds: Winds? = none, solved = Patterns()
   peak = storm.peak()
   for now, period in storm.periods {
+    // Each period so far has had the wind that it gives alone, over the cells and on the lifts.
     invariant has_top_winds(sums, storm, now, ground, threshold)
     invariant has_crosswinds(crosswinds, storm, now, ground, lift_lines)
     invariant solved.are_over(ground) and solves_each_once(solved, storm)
